@@ -1,0 +1,59 @@
+// Lengths, in whole hundredths of a foot.
+
+// 100 million feet, which is most of the way around the Earth.
+pub const max_distance = 10_000_000_000
+
+pub type Distance = Int where 0 <= it <= max_distance
+
+pub table Unit | hundredths: Distance {
+  chain        | 6_600
+  rod          | 1_650
+  foot         | 100
+  link         | 66
+}
+
+// One part of a distance, such as 4.125 chains, which is 4,125 thousandths of that unit. No finer
+// decimal of any unit is a whole number of hundredths of a foot.
+pub data Part { thousandths: Size, unit: Unit }
+
+pub type Refusal = inexact | too_long
+
+// A part's length in hundred-thousandths of a foot, from the surveyor's definitions: a chain is
+// 66 feet, 4 rods or 100 links.
+spec fn exact_length(part: Part) -> Int {
+  chain = 66 * 100
+  part.thousandths * match part.unit {
+    :foot => 100
+    :chain => chain
+    :rod => chain / 4
+    :link => chain / 100
+  }
+}
+
+// Adds up a distance's parts. It fails rather than round.
+pub fn total(parts: [Part]) -> Distance {
+  claim if succeeds { result * 1_000 == parts.sum(part => exact_length(part)) }
+  claim succeeds
+    == (parts.sum(part => exact_length(part)) % 1_000 == 0
+      and parts.sum(part => exact_length(part)) <= 100_000_000 * 100_000)
+
+  exact = parts.sum(part => i128(part.thousandths) * part.unit.hundredths)
+  if exact > max_distance * 1_000 { fail Refusal.too_long }
+  if exact % 1_000 != 0 { fail Refusal.inexact }
+  Int(exact / 1_000)
+}
+
+// Writes a distance in feet, as in 120.50.
+pub fn format(distance: Distance) -> Text { "{distance / 100}.{(distance % 100).zero_pad(2)}" }
+
+// The distances from `min` to `max`, including both.
+pub data Range { min: Distance, max: Distance }
+
+// Returns the distances that differ from `center` by at most `tolerance`.
+pub fn Range.around(center: Distance, tolerance: Distance) -> Range {
+  claim every distance: Distance {
+    (result.min <= distance <= result.max) == ((distance - center).abs() <= tolerance)
+  }
+
+  Range { min: max(center - tolerance, 0), max: min(center + tolerance, max_distance) }
+}
