@@ -1,0 +1,168 @@
+// Reads a deed's calls, such as N 45°30'15" E 120.50 feet. Every word has to be understood, since a
+// misread call would hide its deed from a search without anyone noticing.
+import error
+import ./bearings { Angle, Azimuth, Bearing, Quadrant }
+import ./distances { Distance, Part, Unit }
+import ./tokens { Token }
+
+pub data Call { azimuth: Azimuth, distance: Distance }
+
+pub table Refusal  | reason: Literal {
+  bad_character    | "has a character that isn't used in a call"
+  bad_bearing      | "needs a bearing such as N 45°30'15\" E"
+  bad_angle        | "needs an angle in whole degrees, with any minutes and seconds under 60"
+  over_right_angle | "has an angle of over 90°"
+  full_turn        | "has an azimuth of 360° or more, and north is 0°"
+  bad_distance     | "needs a distance such as 120.50 feet or 4 chains 10 links, and nothing after it"
+  inexact          | "has a distance that isn't a whole number of hundredths of a foot"
+  too_long         | "has a distance of over 100,000,000 feet"
+}
+
+// Returns the 400 for a request whose `field` was refused.
+pub fn Refusal.in_field(self, field: Str) -> error.Error {
+  error.with_field(error.bad_request("{@reason}", code: "{self}"), field)
+}
+
+pub fn read_call(text: Str) -> Call {
+  words = tokens_of(text)
+  (bearing, rest) = take_bearing(tokens.skip(words, ["thence"]))
+  Call { azimuth: bearing.azimuth(), distance: distance_of(rest) }
+}
+
+// Reads either an azimuth, such as 355°30', or a bearing, such as N 4°30' W.
+pub fn read_direction(text: Str) -> Azimuth {
+  words = tokens_of(text)
+  if words.first() is some(:number(_)) {
+    return Azimuth.of(arcseconds_of(words)) else fail Refusal.full_turn
+  }
+
+  (bearing, rest) = take_bearing(words)
+  if not rest.is_empty() { fail Refusal.bad_bearing }
+  bearing.azimuth()
+}
+
+pub fn read_angle(text: Str) -> Angle { angle_of(tokens_of(text)) }
+
+pub fn read_distance(text: Str) -> Distance { distance_of(tokens_of(text)) }
+
+fn tokens_of(text: Str) -> List<Token> { tokens.split(text) else fail Refusal.bad_character }
+
+// ## Bearings
+
+type Point = north | east | south | west
+
+fn point_of(token: Token) -> Point? {
+  :word(word) = token else return none
+  Point.all.first_where(point => word == point.name or word == point.name[..1])
+}
+
+table quadrant_of(from: Point, toward: Point) -> Quadrant? {
+  :north | :east => :north_east
+  :south | :east => :south_east
+  :south | :west => :south_west
+  :north | :west => :north_west
+  _      | _     => none
+}
+
+table due(point: Point) -> Bearing {
+  :north => Bearing { quadrant: :north_east, angle: 0 }
+  :east  => Bearing { quadrant: :north_east, angle: bearings.right_angle }
+  :south => Bearing { quadrant: :south_east, angle: 0 }
+  :west  => Bearing { quadrant: :north_west, angle: bearings.right_angle }
+}
+
+// Returns the bearing that `words` begins with, and the words after it.
+fn take_bearing(words: [Token]) -> (Bearing, [Token]) {
+  named = tokens.skip(words, ["due"])
+  first = named.first() else fail Refusal.bad_bearing
+  from = point_of(first) else fail Refusal.bad_bearing
+  rest = named[1..]
+  for at, token in rest {
+    toward = point_of(token) else continue
+    quadrant = quadrant_of(from, toward) else fail Refusal.bad_bearing
+    return (Bearing { quadrant, angle: angle_of(rest[..at]) }, rest[at + 1..])
+  }
+
+  (due(from), rest)
+}
+
+fn angle_of(words: [Token]) -> Angle {
+  Angle.of(arcseconds_of(words)) else fail Refusal.over_right_angle
+}
+
+table Place | arcseconds: Int | most: Int | marks: [Str] {
+  degrees   | bearings.degree | 999       | ["degrees", "degree", "deg"]
+  minutes   | bearings.minute | 59        | ["'", "minutes", "minute", "min"]
+  seconds   | 1               | 59        | ["\"", "seconds", "second", "sec"]
+}
+
+// Reads degrees, and then any minutes and seconds. A mark may be left out, but has to be the right
+// one for its place. There are no decimals, since surveyors also write 45°30' as 45.30.
+fn arcseconds_of(words: [Token]) -> Int {
+  var rest = words, total = 0
+  for place in Place.all {
+    if place is not :degrees { rest = tokens.skip(rest, ["-"]) }
+    [:number(digits), ..] = rest else fail Refusal.bad_angle
+    count = digits.to_int() else fail Refusal.bad_angle
+    if count > place.most { fail Refusal.bad_angle }
+    total += count * place.arcseconds
+    rest = tokens.skip(rest[1..], place.marks)
+    if rest.is_empty() { return total }
+  }
+
+  fail Refusal.bad_angle
+}
+
+// ## Distances
+
+fn unit_of(word: Str) -> Unit? {
+  match word {
+    "chains" | "chain" | "chs" | "ch" => :chain
+    "rods" | "rod" | "rds" | "rd" | "poles" | "pole" | "perches" | "perch" => :rod
+    "feet" | "foot" | "ft" | "'" => :foot
+    "links" | "link" | "lks" | "lk" => :link
+    else => none
+  }
+}
+
+// Reads numbers that each have a different unit.
+fn distance_of(words: [Token]) -> Distance {
+  var rest = words, parts = List<Part>()
+  loop {
+    [:number(number), :word(word), ..] = rest else fail Refusal.bad_distance
+    unit = unit_of(word) else fail Refusal.bad_distance
+    if parts.any(part => part.unit == unit) { fail Refusal.bad_distance }
+    parts.push(Part { thousandths: thousandths_of(number), unit })
+    if rest.size == 2 { break }
+    rest = tokens.skip(rest[2..], ["and"])
+  }
+
+  distances.total(parts) catch refusal {
+    fail match refusal {
+      :inexact => Refusal.inexact
+      :too_long => Refusal.too_long
+    }
+  }
+}
+
+// Reads a number such as 1,320.50.
+fn thousandths_of(number: Str) -> Size {
+  (whole, after_point) = number.cut('.')
+  var decimals: Text = after_point else ""
+  if not is_whole_number(whole) or not decimals.bytes.all(byte => byte.is_digit()) {
+    fail Refusal.bad_distance
+  }
+
+  while decimals.ends_with("0") { _ = decimals.pop() }
+  if decimals.size > 3 { fail Refusal.inexact }
+  digits = whole.replace(",", "") + decimals.pad_end(3, '0')
+  thousandths = digits.to_int() else fail Refusal.too_long
+  Size.of(thousandths) else fail Refusal.too_long
+}
+
+// Commas may only separate thousands, so that 120,50 isn't taken for 12,050.
+fn is_whole_number(digits: Str) -> Bool {
+  (first, rest) = digits.cut(',')
+  groups = rest else return not first.is_empty()
+  1 <= first.size <= 3 and first[0] != '0' and groups.split(',').all(group => group.size == 3)
+}

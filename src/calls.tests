@@ -1,0 +1,94 @@
+expect read_call(`N 45°30'15" E 120.50 feet`) == Call { azimuth: 163_815, distance: 12_050 }
+expect read_call("S 2 W 4 chains 10 links") == Call { azimuth: 655_200, distance: 27_060 }
+
+test "a call may be spelled in many ways" {
+  text = each(
+    `S45°30'15"E1320'`,
+    "thence South 45 degrees 30 minutes 15 seconds East, 1,320.00 feet;",
+    "S. 45º 30′ 15\u{2033} E., 20 chs.",
+    "s 45-30-15 e 80 rods",
+    "S 45 30 15 E 19 chains and 100 links",
+    "S 045°30'15'' E 19.750000 chains 1 pole",
+  )
+  expect read_call(text) == Call { azimuth: 484_185, distance: 132_000 }
+}
+
+test "each point of the compass has one azimuth, however it's written" {
+  expect read_direction(each("N 0 E", "N 0 W", `N 00°00'00" W`, "due north", "N", "0")) == 0
+  expect read_direction(each("N 90 E", "S 90 E", "East", "90°")) == 324_000
+  expect read_direction(each("S 0 E", "S 0 W", "due south", "180")) == 648_000
+  expect read_direction(each("N 90 W", "S 90 W", "W", "270")) == 972_000
+}
+
+expect read_call("North 100 feet") == Call { azimuth: 0, distance: 10_000 }
+expect read_direction(each("355°30'", "N 4°30' W")) == 1_279_800
+expect read_direction(`359°59'59"`) == 1_295_999
+expect read_direction("360") fails :full_turn
+expect read_direction(each("-5", "N 5 W 10 feet", "N 5", "")) fails :bad_bearing
+expect read_angle("0°01'") == 60
+expect read_distance("0 feet") == 0
+
+test "a bearing that could be misread is refused" {
+  expect read_call(
+    each("", "45 E 10 feet", "E 45 N 10 feet", "N 45 S 10 feet", "NE 10 feet")
+  ) fails :bad_bearing
+  angle =
+    each("", "45°60'", `45°30'60"`, `45°15"`, "30'", "45.30", "-45", "45-", "1 2 3 4", "1,000")
+  expect read_call("N {angle} E 10 feet") fails :bad_angle
+}
+
+expect read_call(each(`N 90°00'01" E 1 foot`, "S 91 W 1 foot")) fails :over_right_angle
+expect read_call("N 99999999999999999999 E 1 foot") fails :bad_angle
+
+test "a distance that could be misread is refused" {
+  distance = each(
+    "",
+    "120",
+    "120 meters",
+    "-5 feet",
+    ".5 chains",
+    "120,50 feet",
+    "0,500 feet",
+    "1, 320 feet",
+    "1.2.3 feet",
+    "1.320,50 feet",
+    "4 chains 10",
+    "4 chains and",
+    "4 chains 10 chains",
+    "120 feet to an iron pin",
+    "120 feet; thence S 2 W 10 feet",
+  )
+  expect read_call("N 45 E {distance}") fails :bad_distance
+}
+
+expect read_call(`N 45°30' 120 feet`) fails :bad_distance
+expect read_call("N 45 E 4 1/2 chains") fails :bad_character
+expect read_distance(each("120.505 feet", "12.25 rods", "1.0001 chains")) fails :inexact
+expect read_distance(each("100,000,000.01 feet", "99999999999999999999 links")) fails :too_long
+
+test "a bearing in feet reads back" (bearing: Bearing, distance: Distance) {
+  (from, toward) = match bearing.quadrant {
+    :north_east => ("N", "E")
+    :south_east => ("S", "E")
+    :south_west => ("S", "W")
+    :north_west => ("N", "W")
+  }
+
+  text = "{from} {bearings.format(bearing.angle)} {toward} {distances.format(distance)} feet"
+  expect read_call(text) == Call { azimuth: bearing.azimuth(), distance }
+}
+
+test "an azimuth reads back" (azimuth: Azimuth) {
+  expect read_direction(bearings.format(azimuth)) == azimuth
+}
+
+test "every unit adds its own length" (chains: u16, rods: u16, feet: u16, links: u16) {
+  text = "{Int(chains).with_commas()} chains {rods} rods {feet} feet {links} links"
+  expect read_distance(text)
+    == Int(chains) * 6_600 + Int(rods) * 1_650 + Int(feet) * 100 + Int(links) * 66
+}
+
+test "no text makes a reader panic" (before: Text, after: Text) {
+  _ = read_call("{before}{each("", "N 45 E ", "N 4")}{after}") catch _ {}
+  _ = read_direction(before) catch _ {}
+}
