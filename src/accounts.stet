@@ -1,14 +1,73 @@
-// Abstractors' accounts and sessions.
-import server/http { Anyone, NoLimit, Request, Response }
-import server/members
+// Abstractors' accounts and sessions. Nobody signs up, since an admin adds them.
+import json { Json }
+import server/account { Password }
+import server/db { Tx }
+import server/http { Anyone, Created, NoLimit, Request, Response, SignedIn, Staff }
+import server/members { Member, PasswordHash }
+import server/members_sql
 import server/verbs { Verbs }
 import ./database
 
 pub fn add_routes(edit router: http.Router<Text>) {
-  router.with(members.slow, group => group.write("POST /login", log_in))
+  router.write("POST /logout", log_out)
+  router.read("GET /abstractors", list_abstractors)
+  router.change("POST /abstractors/:id/disable", disable)
+  router.change("POST /abstractors/:id/enable", enable)
+
+  // These hash a password, so they get a longer time limit.
+  router.with(members.slow, group => {
+    group.write("POST /login", log_in)
+    group.write("POST /password", change_password)
+    group.change_after("POST /abstractors", hash_first_password, add_abstractor)
+  })
 }
 
 // The library slows down anyone who guesses passwords.
 fn log_in(_: Anyone<NoLimit>, request: Request) -> Response {
   members.log_in_by_name(request, database.accounts)
+}
+
+fn log_out(caller: SignedIn<Text>, request: Request) -> Response {
+  members.log_out(request, caller, database.accounts)
+}
+
+data PasswordChange is Json { old_password: Password, new_password: Password }
+
+// This ends all of the caller's sessions, and replies with the token of a new one.
+fn change_password(caller: SignedIn<Text>, request: Request, change: PasswordChange) -> Response {
+  members.new_password(
+    request,
+    caller,
+    change.old_password,
+    change.new_password,
+    database.accounts,
+    (_, member) => member.to_response(),
+  )
+}
+
+data NewAbstractor is Json { name: Text, password: Text }
+data Hashed { name: Text, password: PasswordHash }
+
+fn hash_first_password(_: Staff<Text>, take _key: http.CallKey, new: NewAbstractor) -> Hashed {
+  Hashed { name: new.name, password: members.hash_password(new.password, database.accounts) }
+}
+
+fn add_abstractor(_: Staff<Text>, edit tx: Tx, new: Hashed) -> Response {
+  members.add_account(edit tx, new.name, new.password, database.accounts)
+    .to_member()
+    .to_response(201)
+}
+
+data Abstractors is Json { items: List<Member> }
+
+fn list_abstractors(_: Staff<Text>) -> Abstractors {
+  Abstractors { items: members_sql.list().items }
+}
+
+fn disable(admin: Staff<Text>, edit tx: Tx, id: Str) {
+  members.disable(edit tx, id, members.as_staff(admin), database.accounts)
+}
+
+fn enable(admin: Staff<Text>, edit tx: Tx, id: Str) {
+  members.enable(edit tx, id, members.as_staff(admin), database.accounts)
 }
