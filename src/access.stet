@@ -1,7 +1,10 @@
 // Who is calling, and which rows they may reach.
+import sql
 import server/auth
-import server/http
+import server/http { MaybeStaff, SignedIn }
 import server/members_sql
+import server/row_ids
+import server/tables
 import ./database
 
 // An abstractor's role is 0.
@@ -9,4 +12,43 @@ pub const admin_role = 1
 
 pub fn sign_in(request: http.SignInRequest) -> auth.SignIn<Text> {
   members_sql.identify_caller(request, database.accounts)
+}
+
+// ## Deeds
+// They're public records, so every abstractor reads them all.
+
+pub type Deeds {}
+
+Deeds is tables.Shared {
+  name = "deed"
+  fixed = ["entered_by"]
+}
+
+pub Deeds is row_ids.Table {
+  Key = Int
+  fn column() -> row_ids.Column { Deeds.whole().ids_in("id") }
+}
+
+pub type Courses {}
+
+Courses is tables.Shared {
+  name = "course"
+  fixed = ["deed_id"]
+}
+
+pub fn deeds() -> sql.Rows<Deeds> { Deeds.rows().read_only() }
+
+pub fn courses() -> sql.Rows<Courses> { Courses.rows().read_only() }
+
+pub fn own_deeds(caller: SignedIn<Text>) -> sql.Writable<Deeds, sql.Everyone> {
+  Deeds.rows().restrict_to("entered_by = {caller.id}")
+}
+
+pub fn own_courses(caller: SignedIn<Text>) -> sql.Writable<Courses, sql.Everyone> {
+  Courses.rows().restrict_to("deed_id in (select id from {own_deeds(caller)})")
+}
+
+// An admin may remove anyone's deed.
+pub fn removable_deeds(user: MaybeStaff<Text>) -> sql.Writable<Deeds, sql.Everyone> {
+  if user.staff is none { own_deeds(user.caller) } else { Deeds.rows() }
 }

@@ -16,5 +16,24 @@ pub Migrations is db.Schema {
     idempotency_sql.create_table,
     members_sql.create_table,
     session_sql.create_table,
+    db.step(
+      "create_deed",
+      """
+        create table deed (
+          id bigserial primary key,
+          book text not null,
+          book_key text collate "C" not null,
+          page bigint not null check (page >= 1),
+          entered_by text not null references st_member);
+        create index deed_by_book on deed (book_key, page, id);
+        create table course (
+          deed_id bigint not null references deed on delete cascade,
+          number bigint not null check (number >= 1),
+          call text not null,
+          azimuth bigint not null check (azimuth >= 0 and azimuth < 1296000),
+          distance bigint not null check (distance >= 0),
+          primary key (deed_id, number))
+        """,
+    ),
   ]
 }

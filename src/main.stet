@@ -13,9 +13,11 @@ import server/session_sql
 import ./access
 import ./accounts
 import ./database
+import ./deeds
 
 fn add_routes(edit router: http.Router<Text>) {
   accounts.add_routes(edit router)
+  deeds.add_routes(edit router)
   router.health("/healthz", () => true)
 }
 

@@ -2,7 +2,7 @@
 import json
 import keys { FakeKeys }
 import server/db { Schema }
-import server/scenarios { Reply, TestClient, anonymous, as_user }
+import server/scenarios { Reply, TestClient, anonymous, as_user, becomes_true, kill, start }
 import server/test_db
 
 with scenarios
@@ -74,5 +74,89 @@ test "a new password ends the old one and its sessions" {
     expect ann.post("/logout", "").status() == 401
     expect log_in("ann", "ann's password").status() == 401
     expect log_in("ann", "metes and bounds").status() == 200
+  })
+}
+
+// ## Deeds
+
+fn enter(client: TestClient, book: Str, page: Int, calls: List<Text>) -> Reply {
+  client.post(
+    "/deeds",
+    json.object().text("book", book).int("page", page).put("calls", calls).finish(),
+  )
+}
+
+fn count_rows() -> List<List<Text?>> {
+  test_db.rows("select (select count(*) from deed), (select count(*) from course)")
+}
+
+test "a deed's courses are parsed and kept for every abstractor" {
+  with_server(() => {
+    (ann, bo) = (add_abstractor("ann"), add_abstractor("bo"))
+    added = enter(ann, "112", 40, [`N 45°30'15" E 120.50 feet`, "S 2 W 4 chains 10 links"])
+    expect added.status() == 201
+    kill()
+    start([])
+
+    deed = bo.get("/deeds/{added.int_at("id")}")
+    expect deed.body == added.body
+    expect deed.text_at("book") == "112" and deed.int_at("page") == 40
+    expect deed.text_at("courses.0.call") == `N 45°30'15" E 120.50 feet`
+    expect deed.json_at("courses.1")
+      == `{"number":2,"call":"S 2 W 4 chains 10 links","azimuth":655200,"distance":27060}`
+    expect anonymous().get("/deeds/{added.int_at("id")}").status() == 401
+  })
+}
+
+test "a deed with one bad call isn't stored, and the reply says which" {
+  with_server(() => {
+    ann = add_abstractor("ann")
+    refused = enter(ann, "112", 40, ["N 45 E 10 feet", "N 95 E 10 feet"])
+    expect refused.status() == 400
+    expect refused.text_at("field") == "calls[1]" and refused.text_at("code") == "over_right_angle"
+    expect enter(ann, "112", 40, []).status() == 400
+    expect enter(ann, "112", 0, ["N 45 E 10 feet"]).status() == 400
+    expect enter(ann, " ", 40, ["N 45 E 10 feet"]).status() == 400
+    expect enter(ann, "1\u{0}", 40, ["N 45 E 10 feet"]).status() == 400
+    expect count_rows() == [["0", "0"]]
+  })
+}
+
+test "deeds are listed in the order of their books, and found by book and page" {
+  with_server(() => {
+    ann = add_abstractor("ann")
+    for (book, page) in [("10", 2), ("9A", 7), ("10", 1)] {
+      _ = enter(ann, book, page, ["N 1 foot"])
+    }
+
+    first = ann.get("/deeds?limit=2")
+    expect first.int_at("items.0.page") == 7 and first.int_at("items.1.page") == 1
+    expect ann.get("/deeds?after={first.text_at("next")}").int_at("items.0.page") == 2
+    expect ann.get("/deeds?book=9a").int_at("items.size") == 1
+    expect ann.get("/deeds?book=10&page=2").int_at("items.size") == 1
+  })
+}
+
+test "only whoever entered a deed, or an admin, removes it" {
+  with_server(() => {
+    (ann, bo) = (add_abstractor("ann"), add_abstractor("bo"))
+    path = "/deeds/{enter(ann, "1", 1, ["N 1 foot"]).int_at("id")}"
+    expect bo.delete(path).status() == 403
+    expect count_rows() == [["1", "1"]]
+    remover = if each(true, false) { ann } else { logged_in("admin") }
+    expect remover.delete(path).status() == 204
+    expect remover.delete(path).status() == 404
+    expect count_rows() == [["0", "0"]]
+  })
+}
+
+test "a deed is stored whole and once, whatever fails before its retry" {
+  set_time_limit(5m)
+  with_server(() => {
+    ann = add_abstractor("ann").with_header("idempotency-key", "k")
+    _ = simulate(() => enter(ann, "1", 1, ["N 1 foot", "E 2 feet"]))
+    expect count_rows() == [["0", "0"]] or count_rows() == [["1", "2"]]
+    expect becomes_true(2m, () => enter(ann, "1", 1, ["N 1 foot", "E 2 feet"]).end is :status(201))
+    expect count_rows() == [["1", "2"]]
   })
 }

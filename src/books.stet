@@ -1,0 +1,34 @@
+// The names of deed books, such as 112 or DB 12-A.
+
+pub type Book = Text
+  where not it.is_blank() and it.char_count() <= 40, "must have 1 to 40 characters"
+
+// Returns the text by which a book is found and sorted. Case, extra spaces and leading zeros don't
+// count. Each number follows its count of digits, so that book 9 comes before book 10.
+pub fn key_of(book: Str) -> Text {
+  var key = "", digits = ""
+  for char in book.lower_ascii().words().list().join(" ").chars {
+    if char.is_digit() {
+      if digits == "0" { digits.clear() }
+      digits.push_char(char)
+    } else {
+      key.add(with_length(digits))
+      digits.clear()
+      key.push_char(char)
+    }
+  }
+
+  key + with_length(digits)
+}
+
+fn with_length(digits: Str) -> Text {
+  if digits.is_empty() { "" } else { "{digits.size.zero_pad(2)}{digits}" }
+}
+
+expect ["0", "9", "10", "12", "12A", "100", "DB 2", "DB 11"].map(book => key_of(book)).is_sorted()
+expect key_of(" db  007 ") == key_of("DB 7")
+expect key_of("1 2") != key_of("12")
+
+test "numbered books sort by their numbers" (a: u32, b: u32) {
+  expect (key_of("{a}") < key_of("{b}")) == (a < b)
+}
