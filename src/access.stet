@@ -52,3 +52,22 @@ pub fn own_courses(caller: SignedIn<Text>) -> sql.Writable<Courses, sql.Everyone
 pub fn removable_deeds(user: MaybeStaff<Text>) -> sql.Writable<Deeds, sql.Everyone> {
   if user.staff is none { own_deeds(user.caller) } else { Deeds.rows() }
 }
+
+// ## Searches
+// They show what an abstractor is working on, so not even an admin reads another's.
+
+pub type Searches {}
+
+Searches is tables.OfMember {
+  name = "search"
+  member_column = "owner_id"
+}
+
+pub Searches is row_ids.Table {
+  Key = Int
+  fn column() -> row_ids.Column { Searches.whole().ids_in("id") }
+}
+
+pub fn own_searches(caller: SignedIn<Text>) -> sql.Writable<Searches> {
+  Searches.writable(caller.owner())
+}

@@ -35,5 +35,20 @@ pub Migrations is db.Schema {
           primary key (deed_id, number))
         """,
     ),
+    db.step(
+      "create_search",
+      """
+        create table search (
+          id bigserial primary key,
+          owner_id text not null references st_member,
+          name text not null,
+          azimuth_from bigint not null check (azimuth_from >= 0 and azimuth_from < 1296000),
+          azimuth_to bigint not null check (azimuth_to >= 0 and azimuth_to < 1296000),
+          distance_min bigint not null check (distance_min >= 0),
+          distance_max bigint not null check (distance_max >= distance_min),
+          direction text not null check (direction in ('as_written', 'reversed', 'either')));
+        create index search_by_owner on search (owner_id, id)
+        """,
+    ),
   ]
 }

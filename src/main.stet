@@ -14,10 +14,12 @@ import ./access
 import ./accounts
 import ./database
 import ./deeds
+import ./searches
 
 fn add_routes(edit router: http.Router<Text>) {
   accounts.add_routes(edit router)
   deeds.add_routes(edit router)
+  searches.add_routes(edit router)
   router.health("/healthz", () => true)
 }
 

@@ -160,3 +160,56 @@ test "a deed is stored whole and once, whatever fails before its retry" {
     expect count_rows() == [["1", "2"]]
   })
 }
+
+// ## Saved searches
+
+const north_lines: Text = `{"name":"North lines","bearing":{"from":"355°","to":"N 5 E"},`
+  + `"distance":{"min":"300 feet","max":"5 chains"}}`
+
+// Saves a search, and returns its path.
+fn save(client: TestClient, search: Str) -> Text {
+  "/searches/{client.post("/searches", search).int_at("id")}"
+}
+
+test "a search is saved in arcseconds and hundredths of a foot" {
+  with_server(() => {
+    ann = add_abstractor("ann")
+    search = ann.get(save(ann, north_lines))
+    expect search.int_at("azimuth_from") == 1_278_000 and search.int_at("azimuth_to") == 18_000
+    expect search.int_at("distance_min") == 30_000 and search.int_at("distance_max") == 33_000
+    expect search.text_at("name") == "North lines" and search.text_at("direction") == "as_written"
+  })
+}
+
+test "a search with a bad range is refused, and the reply says where" {
+  with_server(() => {
+    ann = add_abstractor("ann")
+    for (search, field) in [
+      (`{"name":"a","bearing":{"from":"0","to":"360"}}`, "bearing.to"),
+      (`{"name":"a","bearing":{"from":"N 91 E","to":"5"}}`, "bearing.from"),
+      (`{"name":"a","bearing":{"from":"355"}}`, "bearing.to"),
+      (`{"name":"a","distance":{"min":"300"}}`, "distance.min"),
+      (`{"name":"a","distance":{"min":"1 chain","max":"65 feet"}}`, "distance.max"),
+      (`{"name":"a","direction":"backward"}`, "direction"),
+    ] {
+      refused = ann.post("/searches", search)
+      expect refused.status() == 400 and refused.text_at("field") == field
+    }
+
+    expect ann.get("/searches").int_at("items.size") == 0
+  })
+}
+
+test "only its owner sees or removes a search" {
+  with_server(() => {
+    ann = add_abstractor("ann")
+    path = save(ann, north_lines)
+    for other in [add_abstractor("bo"), logged_in("admin")] {
+      expect other.get("/searches").int_at("items.size") == 0
+      expect other.get(path).status() == 404 and other.delete(path).status() == 404
+    }
+
+    expect ann.get("/searches").int_at("items.size") == 1
+    expect ann.delete(path).status() == 204 and ann.get(path).status() == 404
+  })
+}

@@ -1,0 +1,93 @@
+// The routes for an abstractor's saved searches.
+import error
+import json { Json }
+import sql { Row }
+import server/db { Page, Tx }
+import server/http { Created, SignedIn }
+import server/owned
+import server/row
+import server/row_ids { Id }
+import server/verbs { Verbs }
+import ./access { Searches }
+import ./bearings { Azimuth }
+import ./calls
+import ./criteria { Direction }
+import ./distances { Distance }
+
+pub fn add_routes(edit router: http.Router<Text>) {
+  router.change("POST /searches", add_search)
+  router.read("GET /searches", list_searches)
+  router.read("GET /searches/:id", show_search)
+  router.change("DELETE /searches/:id", remove_search)
+}
+
+type Name = Text where not it.is_blank() and it.char_count() <= 200, "must have 1 to 200 characters"
+
+// The ends of the ranges are written as they would be in a call.
+data BearingLimits { from: Text, to: Text }
+data DistanceLimits { min: Text? = none, max: Text? = none }
+
+data NewSearch is Json {
+  name: Name,
+  bearing: BearingLimits? = none,
+  distance: DistanceLimits = DistanceLimits {},
+  direction: Direction = :as_written,
+}
+
+data Search is Json, Row {
+  id: Id<Searches>,
+  name: Text,
+  azimuth_from: Azimuth,
+  azimuth_to: Azimuth,
+  distance_min: Distance,
+  distance_max: Distance,
+  direction: Direction,
+}
+
+fn BearingLimits.read(self) -> bearings.Range {
+  start = calls.read_direction(@from) catch refusal { fail refusal.in_field("bearing.from") }
+  end = calls.read_direction(@to) catch refusal { fail refusal.in_field("bearing.to") }
+  bearings.Range { start, end }
+}
+
+fn DistanceLimits.read(self) -> distances.Range {
+  var range = distances.Range { min: 0, max: distances.max_distance }
+  if @min is some(text) {
+    range.min = calls.read_distance(text) catch refusal { fail refusal.in_field("distance.min") }
+  }
+
+  if @max is some(text) {
+    range.max = calls.read_distance(text) catch refusal { fail refusal.in_field("distance.max") }
+  }
+
+  if range.max < range.min {
+    fail error.with_field(error.bad_request("can't be less than min"), "distance.max")
+  }
+
+  range
+}
+
+fn add_search(caller: SignedIn<Text>, edit tx: Tx, new: NewSearch) -> Created<Search> {
+  azimuths = if new.bearing is some(limits) { limits.read() } else { bearings.every_direction }
+  lengths = new.distance.read()
+  Created(row.required(tx.execute_one<Search>("""
+    insert into {access.own_searches(caller)}
+      (name, azimuth_from, azimuth_to, distance_min, distance_max, direction)
+    values
+      ({new.name}, {azimuths.start}, {azimuths.end}, {lengths.min}, {lengths.max}, {new.direction})
+    returning *
+    """)))
+}
+
+fn list_searches(caller: SignedIn<Text>, paging: owned.Wanted<100>) -> Page<Search> {
+  db.page<Search>(access.own_searches(caller), "id", paging.page())
+}
+
+// Someone else's search gets 404, as if it didn't exist.
+fn show_search(caller: SignedIn<Text>, id: Id<Searches>) -> Search {
+  error.found(db.find<Search>(access.own_searches(caller), id))
+}
+
+fn remove_search(caller: SignedIn<Text>, edit tx: Tx, id: Id<Searches>) {
+  tx.must_change("delete from {access.own_searches(caller)} where id = {id}")
+}
