@@ -50,5 +50,12 @@ pub Migrations is db.Schema {
         create index search_by_owner on search (owner_id, id)
         """,
     ),
+    db.step(
+      "index_courses",
+      """
+        create index course_by_azimuth on course (azimuth, distance);
+        create index course_by_distance on course (distance, azimuth)
+        """,
+    ),
   ]
 }

@@ -1,6 +1,7 @@
 // These tests run the real server beside an empty database, on a simulated network and clock.
 import json
 import keys { FakeKeys }
+import tasks
 import server/db { Schema }
 import server/scenarios { Reply, TestClient, anonymous, as_user, becomes_true, kill, start }
 import server/test_db
@@ -211,5 +212,101 @@ test "only its owner sees or removes a search" {
 
     expect ann.get("/searches").int_at("items.size") == 1
     expect ann.delete(path).status() == 204 and ann.get(path).status() == 404
+  })
+}
+
+// ## Running a search
+
+// Returns one field of every result, following each page's `next`.
+fn all_of(client: TestClient, path: Str, field: Str) -> List<Text> {
+  var values = List<Text>(), after = ""
+  loop {
+    reply = client.get("{path}{if path.has('?') { "&" } else { "?" }}after={after}")
+    expect reply.status() == 200
+    for at in 0..reply.int_at("items.size") { values.push(reply.text_at("items.{at}.{field}")) }
+    after = json.parse(reply.body).at("next").opt_text() else return values
+  }
+}
+
+fn enter_north_lines(client: TestClient) {
+  _ = enter(client, "10", 1, [
+    "N 5 W 300 feet", "N 0 W 19 rods", "N 5 E 5 chains", "S 2 W 310 feet",
+  ])
+  _ = enter(client, "9", 5, [`N 5°00'01" W 310 feet`, `N 5°00'01" E 310 feet`, "N 1 E 330 feet"])
+  _ = enter(client, "9", 6, ["N 299.99 feet", "N 330.01 feet", "E 310 feet"])
+}
+
+test "a search from 355° to 5° finds both sides of north, in everyone's deeds" {
+  with_server(() => {
+    (ann, bo) = (add_abstractor("ann"), add_abstractor("bo"))
+    enter_north_lines(bo)
+    path = "{save(ann, north_lines)}/courses"
+    expect all_of(ann, path, "call")
+      == ["N 1 E 330 feet", "N 5 W 300 feet", "N 0 W 19 rods", "N 5 E 5 chains"]
+    expect ann.get(path).json_at("items.0")
+      == `{"deed_id":2,"book":"9","page":5,"number":3,`
+        + `"call":"N 1 E 330 feet","azimuth":3600,"distance":33000,"is_reversed":false}`
+    expect bo.get(path).status() == 404
+  })
+}
+
+test "a search may match reversed calls too, and says which they are" {
+  with_server(() => {
+    ann = add_abstractor("ann")
+    enter_north_lines(ann)
+    either = save(ann, north_lines.replace(`"name"`, `"direction":"either","name"`))
+    expect all_of(ann, "{either}/courses", "is_reversed")
+      == ["false", "false", "false", "false", "true"]
+    reversed = save(ann, north_lines.replace(`"name"`, `"direction":"reversed","name"`))
+    expect all_of(ann, "{reversed}/courses", "call") == ["S 2 W 310 feet"]
+  })
+}
+
+test "results come in the order that's asked for, on pages of any size" {
+  with_server(() => {
+    ann = add_abstractor("ann")
+    enter_north_lines(ann)
+    path = "{save(ann, north_lines)}/courses"
+    for limit in [1, 3, 500] {
+      expect all_of(ann, "{path}?limit={limit}&sort=-distance", "call")
+        == ["N 1 E 330 feet", "N 5 E 5 chains", "N 0 W 19 rods", "N 5 W 300 feet"]
+      expect all_of(ann, "{path}?limit={limit}&sort=-book,azimuth", "call")
+        == ["N 0 W 19 rods", "N 5 E 5 chains", "N 5 W 300 feet", "N 1 E 330 feet"]
+    }
+
+    for query in ["sort=entered_by", "sort=book_key", "sort=-", "after=x", "limit=0"] {
+      expect ann.get("{path}?{query}").status() == 400
+    }
+  })
+}
+
+test "a deed that's entered or removed between pages doesn't repeat or hide the others" {
+  with_server(() => {
+    ann = add_abstractor("ann")
+    for page in 2..=4 { _ = enter(ann, "1", page, ["N 1 foot"]) }
+    path = "{save(ann, `{"name":"all"}`)}/courses?limit=2"
+    first = ann.get(path)
+    _ = enter(ann, "1", 1, ["N 1 foot", "S 1 foot"])
+    expect ann.delete("/deeds/{first.int_at("items.1.deed_id")}").status() == 204
+    second = ann.get("{path}&after={first.text_at("next")}")
+    expect second.int_at("items.size") == 1 and second.int_at("items.0.page") == 4
+  })
+}
+
+test "a search sees all of a deed or none, while others enter and remove theirs" {
+  with_server(() => {
+    people = [add_abstractor("ann"), add_abstractor("bo"), add_abstractor("cy")]
+    _ = tasks.map_index(3, i => {
+      path = "{save(people[i], `{"name":"all"}`)}/courses"
+      for page in 1..=2 {
+        id = enter(people[i], "1", page, ["N 1 foot", "E 1 foot", "S 1 foot"]).int_at("id")
+        expect people[i].get(path).int_at("items.size") % 3 == 0
+        if page == 1 { expect people[i].delete("/deeds/{id}").status() == 204 }
+      }
+
+      i
+    })
+
+    expect count_rows() == [["3", "9"]]
   })
 }

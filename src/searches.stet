@@ -11,14 +11,16 @@ import server/verbs { Verbs }
 import ./access { Searches }
 import ./bearings { Azimuth }
 import ./calls
-import ./criteria { Direction }
+import ./criteria { Criteria, Direction }
 import ./distances { Distance }
+import ./results { Hit, Order }
 
 pub fn add_routes(edit router: http.Router<Text>) {
   router.change("POST /searches", add_search)
   router.read("GET /searches", list_searches)
   router.read("GET /searches/:id", show_search)
   router.change("DELETE /searches/:id", remove_search)
+  router.read("GET /searches/:id/courses", run_search)
 }
 
 type Name = Text where not it.is_blank() and it.char_count() <= 200, "must have 1 to 200 characters"
@@ -42,6 +44,14 @@ data Search is Json, Row {
   distance_min: Distance,
   distance_max: Distance,
   direction: Direction,
+}
+
+fn Search.criteria(self) -> Criteria {
+  Criteria {
+    azimuths: bearings.Range { start: @azimuth_from, end: @azimuth_to },
+    lengths: distances.Range { min: @distance_min, max: @distance_max },
+    direction: @direction,
+  }
 }
 
 fn BearingLimits.read(self) -> bearings.Range {
@@ -90,4 +100,13 @@ fn show_search(caller: SignedIn<Text>, id: Id<Searches>) -> Search {
 
 fn remove_search(caller: SignedIn<Text>, edit tx: Tx, id: Id<Searches>) {
   tx.must_change("delete from {access.own_searches(caller)} where id = {id}")
+}
+
+fn run_search(
+  caller: SignedIn<Text>,
+  id: Id<Searches>,
+  order: Order,
+  paging: owned.Wanted<500>,
+) -> Page<Hit> {
+  results.page(show_search(caller, id).criteria(), order, paging.page())
 }

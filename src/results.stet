@@ -1,0 +1,75 @@
+// Finds the courses that meet a search's criteria, in the order that the caller asks for.
+import filters
+import format
+import json { Json }
+import sql { Row }
+import server/db { Page }
+import server/db_query
+import server/http
+import ./access
+import ./bearings { Azimuth }
+import ./books
+import ./criteria { Criteria }
+import ./distances { Distance }
+
+// Fields to sort by, as in ?sort=-distance,book. Ties stay in the order of the deed books.
+pub data Order is http.Query { sort: Text = "" }
+
+// A course, and where it's recorded.
+data Recorded is Row {
+  deed_id: Int,
+  book: Text,
+  page: Int,
+  number: Int,
+  call: Text,
+  azimuth: Azimuth,
+  distance: Distance,
+}
+
+data Searchable is Row { course: Recorded, book_key: Text }
+
+pub data Hit is Json { course: format.Flat<Recorded>, is_reversed: Bool }
+
+fn key_of_book(book: filters.Value) -> filters.Value {
+  if book is :text(name) { :text(books.key_of(name)) } else { book }
+}
+
+fn courses_table() -> db_query.Table {
+  rows: sql.Rows<Searchable> = """
+    select course.*, deed.book, deed.book_key, deed.page
+    from {access.courses()} join {access.deeds()} on deed.id = course.deed_id
+    """
+  db_query.table(
+    rows,
+    fields: [
+      db_query.column("deed_id", :int),
+      db_query.column<Searchable>("book", :text)
+        .compared_by(db_query.column("book_key", :text), key_of_book),
+      db_query.column("page", :int),
+      db_query.column("number", :int),
+      db_query.column("call", :text),
+      db_query.column("azimuth", :int),
+      db_query.column("distance", :int),
+    ],
+    rule: filters.everything(),
+    key: ["deed_id", "number"],
+  )
+}
+
+fn query(criteria: Criteria, order: Order) -> db_query.Query {
+  var sort = filters.parse_sort(order.sort)
+  for field in ["book", "page"] {
+    if not sort.any(key => key.path == [field]) { sort.push(filters.Sort { path: [field] }) }
+  }
+
+  db_query.build("courses", criteria.filter(), sort, _ => courses_table())
+}
+
+pub fn page(criteria: Criteria, order: Order, wanted: db.PageRequest) -> Page<Hit> {
+  found = query(criteria, order).page<Recorded>(wanted)
+  hits = found.items.map(course => {
+    Hit { course: format.Flat(course), is_reversed: criteria.found_reversed(course.azimuth) }
+  })
+
+  Page { items: hits, next: found.next }
+}
