@@ -12,6 +12,7 @@ import server/session { Sessions }
 import server/session_sql
 import ./access
 import ./accounts
+import ./adjoiners
 import ./database
 import ./deeds
 import ./searches
@@ -20,6 +21,7 @@ fn add_routes(edit router: http.Router<Text>) {
   accounts.add_routes(edit router)
   deeds.add_routes(edit router)
   searches.add_routes(edit router)
+  adjoiners.add_routes(edit router)
   router.health("/healthz", () => true)
 }
 

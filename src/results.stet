@@ -6,6 +6,7 @@ import sql { Row }
 import server/db { Page }
 import server/db_query
 import server/http
+import server/owned
 import ./access
 import ./bearings { Azimuth }
 import ./books
@@ -14,6 +15,10 @@ import ./distances { Distance }
 
 // Fields to sort by, as in ?sort=-distance,book. Ties stay in the order of the deed books.
 pub data Order is http.Query { sort: Text = "" }
+
+pub data Lookup { criteria: Criteria, order: Order, except_deed: Int? = none }
+
+pub type Paging = owned.Wanted<500>
 
 // A course, and where it's recorded.
 data Recorded is Row {
@@ -56,19 +61,24 @@ fn courses_table() -> db_query.Table {
   )
 }
 
-fn query(criteria: Criteria, order: Order) -> db_query.Query {
-  var sort = filters.parse_sort(order.sort)
+fn Lookup.query(self) -> db_query.Query {
+  var filter = @criteria.filter()
+  if @except_deed is some(id) {
+    filter = :all_of([filter, :none_of([filters.compare("deed_id", :equal, :int(id))])])
+  }
+
+  var sort = filters.parse_sort(@order.sort)
   for field in ["book", "page"] {
     if not sort.any(key => key.path == [field]) { sort.push(filters.Sort { path: [field] }) }
   }
 
-  db_query.build("courses", criteria.filter(), sort, _ => courses_table())
+  db_query.build("courses", filter, sort, _ => courses_table())
 }
 
-pub fn page(criteria: Criteria, order: Order, wanted: db.PageRequest) -> Page<Hit> {
-  found = query(criteria, order).page<Recorded>(wanted)
+pub fn Lookup.page(self, paging: Paging) -> Page<Hit> {
+  found = @query().page<Recorded>(paging.page())
   hits = found.items.map(course => {
-    Hit { course: format.Flat(course), is_reversed: criteria.found_reversed(course.azimuth) }
+    Hit { course: format.Flat(course), is_reversed: @criteria.found_reversed(course.azimuth) }
   })
 
   Page { items: hits, next: found.next }

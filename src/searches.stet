@@ -13,7 +13,7 @@ import ./bearings { Azimuth }
 import ./calls
 import ./criteria { Criteria, Direction }
 import ./distances { Distance }
-import ./results { Hit, Order }
+import ./results { Hit, Lookup, Order, Paging }
 
 pub fn add_routes(edit router: http.Router<Text>) {
   router.change("POST /searches", add_search)
@@ -102,11 +102,6 @@ fn remove_search(caller: SignedIn<Text>, edit tx: Tx, id: Id<Searches>) {
   tx.must_change("delete from {access.own_searches(caller)} where id = {id}")
 }
 
-fn run_search(
-  caller: SignedIn<Text>,
-  id: Id<Searches>,
-  order: Order,
-  paging: owned.Wanted<500>,
-) -> Page<Hit> {
-  results.page(show_search(caller, id).criteria(), order, paging.page())
+fn run_search(caller: SignedIn<Text>, id: Id<Searches>, order: Order, paging: Paging) -> Page<Hit> {
+  Lookup { criteria: show_search(caller, id).criteria(), order }.page(paging)
 }
