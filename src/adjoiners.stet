@@ -13,6 +13,9 @@ import ./results { Hit, Lookup, Order, Paging }
 
 pub fn add_routes(edit router: http.Router<Text>) {
   router.read("GET /deeds/:id/courses/:number/adjoiners", list_adjoiners)
+  router.with(results.sheet_limits, group => {
+    group.read("GET /deeds/:id/courses/:number/adjoiners.csv", download)
+  })
 }
 
 // Two surveys of one line seldom agree exactly.
@@ -48,4 +51,14 @@ fn list_adjoiners(
   paging: Paging,
 ) -> Page<Hit> {
   lookup(id, number, tolerances, order).page(paging)
+}
+
+fn download(
+  _: SignedIn<Text>,
+  id: Int,
+  number: Int,
+  tolerances: Tolerances,
+  order: Order,
+) -> http.Response {
+  lookup(id, number, tolerances, order).sheet("deed-{id}-course-{number}-adjoiners.csv")
 }

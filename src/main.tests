@@ -1,4 +1,5 @@
 // These tests run the real server beside an empty database, on a simulated network and clock.
+import csv
 import json
 import keys { FakeKeys }
 import tasks
@@ -337,5 +338,42 @@ test "a tolerance reaches across north" {
     expect all_of(ann, "{path}?bearing_within=0-30&distance_within=1ft", "call") == near
     expect ann.get("{path}?bearing_within=91").text_at("field") == "bearing_within"
     expect ann.get("{path}?distance_within=1").text_at("field") == "distance_within"
+  })
+}
+
+// ## Sheets
+
+// Returns a sheet's rows, each with bars between its cells.
+fn rows_of(sheet: Reply) -> List<Text> {
+  expect sheet.status() == 200 and sheet.header("content-type") == "text/csv; charset=utf-8"
+  csv.rows(sheet.body, ',').map(cells => cells.join("|"))
+}
+
+const sheet_header: Str = "Book|Page|Course|Call|Azimuth|Feet|Reversed|Deed"
+
+test "a search downloads as a sheet, in the order that's asked for" {
+  with_server(() => {
+    (ann, bo) = (add_abstractor("ann"), add_abstractor("bo"))
+    path = "{save(ann, north_lines.replace(`"name"`, `"direction":"either","name"`))}/courses.csv"
+    expect rows_of(ann.get(path)) == [sheet_header]
+
+    _ = enter(ann, "112", 40, [`N 4°30'15" W, 300.5 feet`, "E 310 feet", "S 2 W 5 chains"])
+    expect rows_of(ann.get("{path}?sort=-distance")) == [
+      sheet_header,
+      `112|40|3|S 2 W 5 chains|182°00'00"|330.00|yes|1`,
+      `112|40|1|N 4°30'15" W, 300.5 feet|355°29'45"|300.50|no|1`,
+    ]
+    expect ann.get(path).header("content-disposition").contains("search-1.csv")
+    expect bo.get(path).status() == 404
+  })
+}
+
+test "adjoiners download as a sheet, where a book's name can't run as a formula" {
+  with_server(() => {
+    ann = add_abstractor("ann")
+    id = enter(ann, "1", 1, ["N 1 rod"]).int_at("id")
+    _ = enter(ann, "=1+1", 2, ["S 25 links"])
+    expect rows_of(ann.get("/deeds/{id}/courses/1/adjoiners.csv"))
+      == [sheet_header, `'=1+1|2|1|S 25 links|180°00'00"|16.50|yes|2`]
   })
 }

@@ -1,4 +1,6 @@
 // Finds the courses that meet a search's criteria, in the order that the caller asks for.
+import csv
+import error
 import filters
 import format
 import json { Json }
@@ -7,6 +9,7 @@ import server/db { Page }
 import server/db_query
 import server/http
 import server/owned
+import server/sheets
 import ./access
 import ./bearings { Azimuth }
 import ./books
@@ -82,4 +85,44 @@ pub fn Lookup.page(self, paging: Paging) -> Page<Hit> {
   })
 
   Page { items: hits, next: found.next }
+}
+
+// ## Sheets
+
+// A sheet is built in memory, so that a failure can't leave a title file with only part of one.
+const max_sheet_rows = 100_000
+
+pub const sheet_limits: http.Options = http.Options { time_limit: 60s, cpu: 2s }
+
+// Returns a download of every result, as they all were at one moment.
+pub fn Lookup.sheet(self, name: Str) -> http.Response {
+  var sheet = csv.Writer.for_people(',', [:words]), count = 0
+  sheet.write_row(["Book", "Page", "Course", "Call", "Azimuth", "Feet", "Reversed", "Deed"])
+  db.each_batch(@query().select<Recorded>(), courses => {
+    count += courses.size
+    if count > max_sheet_rows {
+      fail error.new(
+        422,
+        "a sheet holds {max_sheet_rows} courses, so narrow the search",
+        code: "too_many",
+      )
+    }
+
+    for course in courses { sheet.write_row(@cells(course)) }
+  })
+
+  sheets.download(name, sheet)
+}
+
+fn Lookup.cells(self, course: Recorded) -> List<Text> {
+  [
+    course.book,
+    "{course.page}",
+    "{course.number}",
+    course.call,
+    bearings.format(course.azimuth),
+    distances.format(course.distance),
+    if @criteria.found_reversed(course.azimuth) { "yes" } else { "no" },
+    "{course.deed_id}",
+  ]
 }

@@ -21,6 +21,7 @@ pub fn add_routes(edit router: http.Router<Text>) {
   router.read("GET /searches/:id", show_search)
   router.change("DELETE /searches/:id", remove_search)
   router.read("GET /searches/:id/courses", run_search)
+  router.with(results.sheet_limits, group => group.read("GET /searches/:id/courses.csv", download))
 }
 
 type Name = Text where not it.is_blank() and it.char_count() <= 200, "must have 1 to 200 characters"
@@ -104,4 +105,8 @@ fn remove_search(caller: SignedIn<Text>, edit tx: Tx, id: Id<Searches>) {
 
 fn run_search(caller: SignedIn<Text>, id: Id<Searches>, order: Order, paging: Paging) -> Page<Hit> {
   Lookup { criteria: show_search(caller, id).criteria(), order }.page(paging)
+}
+
+fn download(caller: SignedIn<Text>, id: Id<Searches>, order: Order) -> http.Response {
+  Lookup { criteria: show_search(caller, id).criteria(), order }.sheet("search-{id.value}.csv")
 }
