@@ -1,5 +1,6 @@
 // Who is calling, and which rows they may reach.
 import sql
+import server/api_keys_sql
 import server/auth
 import server/http { MaybeStaff, SignedIn }
 import server/members_sql
@@ -10,8 +11,14 @@ import ./database
 // An abstractor's role is 0.
 pub const admin_role = 1
 
+// A script's key works only on the routes that are under these options. It acts there as its
+// abstractor, and never as an admin.
+pub const accepts_keys: http.Options = http.Options { caller_kinds: ["_", "key"] }
+
+// A bearer token is either a script's key or a session's.
 pub fn sign_in(request: http.SignInRequest) -> auth.SignIn<Text> {
-  members_sql.identify_caller(request, database.accounts)
+  by_key = api_keys_sql.by_api_key(request.bearer(), members_sql.account_of)
+  if by_key is :unknown { members_sql.identify_caller(request, database.accounts) } else { by_key }
 }
 
 // ## Deeds

@@ -1,4 +1,5 @@
 // The tables.
+import server/api_keys_sql
 import server/db
 import server/idempotency_sql
 import server/members_sql
@@ -57,5 +58,6 @@ pub Migrations is db.Schema {
         create index course_by_distance on course (distance, azimuth)
         """,
     ),
+    api_keys_sql.create_table,
   ]
 }

@@ -14,9 +14,12 @@ import ./books { Book }
 import ./calls
 import ./distances { Distance }
 
-pub fn add_routes(edit router: http.Router<Text>) {
+pub fn add_read_routes(edit router: http.Router<Text>) {
   router.read("GET /deeds", list_deeds)
   router.query("GET /deeds/:id", show_deed)
+}
+
+pub fn add_write_routes(edit router: http.Router<Text>) {
   router.change("DELETE /deeds/:id", remove_deed)
 
   // There's room for the longest calls, even if every character is escaped.

@@ -15,13 +15,19 @@ import ./accounts
 import ./adjoiners
 import ./database
 import ./deeds
+import ./script_keys
 import ./searches
 
 fn add_routes(edit router: http.Router<Text>) {
   accounts.add_routes(edit router)
-  deeds.add_routes(edit router)
-  searches.add_routes(edit router)
-  adjoiners.add_routes(edit router)
+  script_keys.add_routes(edit router)
+  deeds.add_write_routes(edit router)
+  router.with(access.accepts_keys, group => {
+    deeds.add_read_routes(edit group)
+    searches.add_routes(edit group)
+    adjoiners.add_routes(edit group)
+  })
+
   router.health("/healthz", () => true)
 }
 

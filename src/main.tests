@@ -377,3 +377,76 @@ test "adjoiners download as a sheet, where a book's name can't run as a formula"
       == [sheet_header, `'=1+1|2|1|S 25 links|180°00'00"|16.50|yes|2`]
   })
 }
+
+// ## Scripts' keys
+
+fn add_key(client: TestClient, password: Str) -> Reply {
+  client.post(
+    "/keys",
+    json.object().text("label", "{client.name}'s script").text("password", password).finish(),
+  )
+}
+
+fn script_with(key: Reply) -> TestClient {
+  as_user(key.text_at("label")).with_header("authorization", "Bearer {key.text_at("key")}")
+}
+
+test "a script saves and runs its abstractor's searches, and nobody else's" {
+  with_server(() => {
+    (ann, bo) = (add_abstractor("ann"), add_abstractor("bo"))
+    enter_north_lines(bo)
+    script = script_with(add_key(ann, "ann's password"))
+    for path in [save(ann, north_lines), save(script, north_lines)] {
+      expect script.get("{path}/courses").int_at("items.size") == 4
+      expect rows_of(script.get("{path}/courses.csv")).size == 5
+    }
+
+    expect script.get("/deeds/1").status() == 200
+    expect script.get("/deeds/1/courses/1/adjoiners").status() == 200
+    expect script.get("{save(bo, north_lines)}/courses").status() == 404
+  })
+}
+
+test "a key can't change deeds, keys or accounts, even if it's an admin's" {
+  with_server(() => {
+    admin = logged_in("admin")
+    id = enter(admin, "1", 1, ["N 1 foot"]).int_at("id")
+    key = add_key(admin, "admin's password")
+    script = script_with(key)
+    expect enter(script, "1", 2, ["N 1 foot"]).status() == 401
+    expect script.delete("/deeds/{id}").status() == 401
+    expect add_key(script, "admin's password").status() == 401
+    expect script.delete("/keys/{key.text_at("id")}").status() == 401
+    expect script.post("/abstractors", new_account("bo")).status() == 401
+    expect count_rows() == [["1", "1"]]
+  })
+}
+
+test "a key needs the password, and is shown only once" {
+  with_server(() => {
+    ann = add_abstractor("ann")
+    expect add_key(ann, "a guess at it").status() == 403
+    key = add_key(ann, "ann's password")
+    listed = ann.get("/keys")
+    expect listed.int_at("items.size") == 1 and not listed.contains(key.text_at("key"))
+    expect add_abstractor("bo").delete("/keys/{key.text_at("id")}").status() == 404
+  })
+}
+
+type KeyEnding = revoked | new_password | disabled
+
+test "a key ends when it's revoked, or its abstractor is disabled or has a new password" {
+  with_server(() => {
+    ann = add_abstractor("ann")
+    key = add_key(ann, "ann's password")
+    expect script_with(key).get("/searches").status() == 200
+    _ = match each(KeyEnding.all) {
+      :revoked => ann.delete("/keys/{key.text_at("id")}")
+      :new_password =>
+        ann.post("/password", `{"old_password":"ann's password","new_password":"metes and bounds"}`)
+      :disabled => logged_in("admin").post("/abstractors/{key.text_at("creator")}/disable", "")
+    }
+
+    expect script_with(key).get("/searches").status() == 401
+  })
+}
