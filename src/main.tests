@@ -3,6 +3,7 @@ import csv
 import json
 import keys { FakeKeys }
 import tasks
+import server/access_test { Customer }
 import server/db { Schema }
 import server/scenarios { Reply, TestClient, anonymous, as_user, becomes_true, kill, start }
 import server/test_db
@@ -449,4 +450,33 @@ test "a key ends when it's revoked, or its abstractor is disabled or has a new p
 
     expect script_with(key).get("/searches").status() == 401
   })
+}
+
+// ## Every route
+
+fn set_up_abstractor(name: Str) -> Customer {
+  abstractor = add_abstractor(name)
+  for page in 1..=2 {
+    id = enter(abstractor, "12", page, ["N 1 foot", "S 1 foot"]).int_at("id")
+    _ = abstractor.get("/deeds/{id}/courses/1/adjoiners?bearing_within=1&distance_within=1ft")
+    path = save(abstractor, north_lines.replace("North", name).replace("300 feet", "1 foot"))
+    _ = abstractor.get("{path}/courses?sort=page")
+  }
+
+  Customer {
+    people: [abstractor, script_with(add_key(abstractor, "{name}'s password"))],
+    staff: [logged_in("admin")],
+    staff_only: ["/abstractors/*"],
+  }
+}
+
+// This finds each route by itself, including any that's added later.
+test "each route keeps abstractors' searches and keys apart" {
+  set_time_limit(10m)
+  access_test.run(with_server, set_up_abstractor, [
+    :shared("/deeds/*"),
+    // A search is its owner's, but its results come from everyone's deeds.
+    :shared_reply("GET /searches/:id/courses"),
+    :shared_reply("GET /searches/:id/courses.csv"),
+  ])
 }
