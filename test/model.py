@@ -1,0 +1,102 @@
+#!/usr/bin/env python3
+# Compares the built server's searches, pages, sheets and adjoiners with a plain model of SPEC.md.
+import random
+
+from service import call, running
+
+DEGREE = 3600
+TURN = 360 * DEGREE
+rng = random.Random(1)
+
+# These are few and close together, so that many courses tie or sit on a range's end.
+ANGLES = [0, 1, 59, 5 * DEGREE, 5 * DEGREE + 1, 163815, 90 * DEGREE - 1, 90 * DEGREE]
+DISTANCES = {
+    "4 chains 10 links": 27060,
+    "270.60 feet": 27060,
+    "270.61 feet": 27061,
+    "300 feet": 30000,
+    "20 rods": 33000,
+    "500 links": 33000,
+    "1,320 ft": 132000,
+}
+
+
+def written(angle):
+    return f"{angle // DEGREE}°{angle // 60 % 60}'{angle % 60}\""
+
+
+def random_bearing():
+    first, last, angle = rng.choice("NS"), rng.choice("EW"), rng.choice(ANGLES)
+    azimuths = {"NE": angle, "SE": TURN // 2 - angle, "SW": TURN // 2 + angle, "NW": TURN - angle}
+    return f"{first} {written(angle)} {last}", azimuths[first + last] % TURN
+
+
+def enter_deed(token):
+    book, page, courses = rng.choice([2, 9, 10]), rng.randint(1, 4), []
+    for number in range(1, 11):
+        (bearing, azimuth), distance = random_bearing(), rng.choice(list(DISTANCES))
+        courses.append({"book": book, "page": page, "number": number, "azimuth": azimuth,
+                        "distance": DISTANCES[distance], "call": f"{bearing} {distance}"})
+    body = {"book": str(book), "page": page, "calls": [course["call"] for course in courses]}
+    deed_id = call(token, "POST", "/deeds", body, 201)["id"]
+    return [{**course, "deed_id": deed_id} for course in courses]
+
+
+def contains(start, end, azimuth):
+    return (azimuth >= start or azimuth <= end) if start > end else start <= azimuth <= end
+
+
+def compare(token, path, query, found):
+    """Checks the pages and the sheet at `path`. Each of `found` is a course and if it's reversed."""
+    sort = rng.choice(["azimuth", "-azimuth", "distance", "-distance,azimuth", "-book", "page", ""])
+    for key in reversed([*filter(None, sort.split(",")), "book", "page", "deed_id", "number"]):
+        found.sort(key=lambda pair: pair[0][key.lstrip("-")], reverse=key.startswith("-"))
+    expected = [{**course, "book": str(course["book"]), "is_reversed": is_reversed}
+                for course, is_reversed in found]
+
+    items, after = [], ""
+    while after is not None:
+        page = call(token, "GET", f"{path}?{query}sort={sort}&limit={rng.choice([7, 60])}&after={after}")
+        items, after = items + page["items"], page.get("next")
+    assert items == expected, (path, query, sort)
+
+    rows = call(token, "GET", f"{path}.csv?{query}sort={sort}")
+    assert [(int(row[7]), int(row[2]), row[3], row[6] == "yes") for row in rows] == [
+        (item["deed_id"], item["number"], item["call"], item["is_reversed"]) for item in expected
+    ], (path, query, sort)
+
+
+def check_search(token, courses):
+    (start_text, start), (_, end) = random_bearing(), random_bearing()
+    least, most = sorted(rng.choices(list(DISTANCES), k=2), key=DISTANCES.get)
+    direction = rng.choice(["as_written", "reversed", "either"])
+    search = {"name": "A search", "bearing": {"from": start_text, "to": written(end)},
+              "distance": {"min": least, "max": most}, "direction": direction}
+    found = []
+    for course in courses:
+        forward = direction != "reversed" and contains(start, end, course["azimuth"])
+        backward = direction != "as_written" and contains(start, end, (course["azimuth"] + TURN // 2) % TURN)
+        if (forward or backward) and DISTANCES[least] <= course["distance"] <= DISTANCES[most]:
+            found.append((course, not forward))
+    search_id = call(token, "POST", "/searches", search, 201)["id"]
+    compare(token, f"/searches/{search_id}/courses", "", found)
+
+
+def check_adjoiners(token, courses):
+    line, seconds, hundredths = rng.choice(courses), rng.choice([0, 1, 2, 59]), rng.choice([0, 1])
+    found = []
+    for course in courses:
+        gap = min((course["azimuth"] - line["azimuth"]) % TURN, (line["azimuth"] - course["azimuth"]) % TURN)
+        is_near = abs(course["distance"] - line["distance"]) <= hundredths
+        if is_near and min(gap, TURN // 2 - gap) <= seconds and course["deed_id"] != line["deed_id"]:
+            found.append((course, gap > seconds))
+    path = f"/deeds/{line['deed_id']}/courses/{line['number']}/adjoiners"
+    compare(token, path, f"bearing_within=0-0-{seconds}&distance_within=0.0{hundredths}ft&", found)
+
+
+with running() as session:
+    all_courses = [course for _ in range(40) for course in enter_deed(session)]
+    key = call(session, "POST", "/keys", {"label": "model", "password": "metes and bounds"}, 201)["key"]
+    for _ in range(100):
+        check_search(key, all_courses)
+        check_adjoiners(key, all_courses)
