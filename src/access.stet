@@ -38,21 +38,22 @@ pub Deeds is row_ids.Table {
 
 pub type Courses {}
 
-Courses is tables.Shared {
+Courses is tables.OfParent {
+  Parent = Deeds
   name = "course"
-  fixed = ["deed_id"]
+  parent_column = "deed_id"
 }
 
 pub fn deeds() -> sql.Rows<Deeds> { Deeds.rows().read_only() }
 
-pub fn courses() -> sql.Rows<Courses> { Courses.rows().read_only() }
+pub fn courses() -> sql.Rows<Courses> { Courses.under(Deeds.rows().as_parents()).readable() }
 
 pub fn own_deeds(caller: SignedIn<Text>) -> sql.Writable<Deeds, sql.Everyone> {
   Deeds.rows().restrict_to("entered_by = {caller.id}")
 }
 
-pub fn own_courses(caller: SignedIn<Text>) -> sql.Writable<Courses, sql.Everyone> {
-  Courses.rows().restrict_to("deed_id in (select id from {own_deeds(caller)})")
+pub fn own_courses(caller: SignedIn<Text>, deed_id: row_ids.Id<Deeds>) -> sql.Writable<Courses> {
+  Courses.under(own_deeds(caller).as_parents()).writable().under_parent(deed_id)
 }
 
 // An admin may remove anyone's deed.

@@ -36,7 +36,6 @@ data NewDeed is Json { book: Book, page: PageNumber, calls: CallTexts }
 
 // Courses are numbered from 1, in the deed's order.
 data Course is Json, Row { number: Int, call: Text, azimuth: Azimuth, distance: Distance }
-data CourseRow is Row { deed_id: Id<Deeds>, course: Course }
 
 // A deed without its courses. `book_key` is only read to page by.
 data Heading is Row { id: Id<Deeds>, book: Text, page: Int, entered_by: Text, book_key: Text = "" }
@@ -71,8 +70,7 @@ fn add_deed(caller: SignedIn<Text>, edit tx: Tx, new: NewDeed) -> Created<Deed> 
     values ({new.book}, {books.key_of(new.book)}, {new.page}, {caller.id})
     returning *
     """))
-  rows = courses.map(course => CourseRow { deed_id: heading.id, course })
-  _ = tx.insert_all(access.own_courses(caller), rows)
+  _ = tx.insert_all(access.own_courses(caller, heading.id), courses)
   Created(heading.with_courses(courses))
 }
 
