@@ -9,7 +9,7 @@ pub data Call { azimuth: Azimuth, distance: Distance }
 
 pub table Refusal  | reason: Literal {
   bad_character    | "has a character that isn't used in a call"
-  bad_bearing      | "needs a bearing such as N 45°30'15\" E"
+  bad_bearing      | "needs a bearing such as N 45°30' E"
   bad_angle        | "needs an angle in whole degrees, with any minutes and seconds under 60"
   over_right_angle | "has an angle of over 90°"
   full_turn        | "has an azimuth of 360° or more, and north is 0°"

@@ -117,6 +117,8 @@ test "a deed with one bad call isn't stored, and the reply says which" {
     refused = enter(ann, "112", 40, ["N 45 E 10 feet", "N 95 E 10 feet"])
     expect refused.status() == 400
     expect refused.text_at("field") == "calls[1]" and refused.text_at("code") == "over_right_angle"
+    expect enter(ann, "112", 40, ["45 E"]).text_at("error")
+      == "calls[0]: needs a bearing such as N 45°30' E"
     expect enter(ann, "112", 40, []).status() == 400
     expect enter(ann, "112", 0, ["N 45 E 10 feet"]).status() == 400
     expect enter(ann, " ", 40, ["N 45 E 10 feet"]).status() == 400
