@@ -14,3 +14,20 @@
 5. A deed is stored with all of its courses, or not at all.
 6. Nobody else sees my searches, and only I or an admin can remove a deed that I entered.
 7. A script's key can't change a deed or make another key, and stops working when it's revoked.
+
+## Other rules
+- A quadrant's angle is at most 90°. Degrees, minutes and seconds are whole, since 45.30 could mean 45°18' or 45°30'.
+- A call ends with its distance, so "to an iron pin" has to be left off. Fractions such as 1/2 are written as decimals, with a digit before the point.
+- A chain is 66 feet, a rod 16.5 and a link 0.66. A distance has each unit at most once, and may be zero.
+- A range includes both of its ends, and one that starts at its end has just that bearing. 360° is refused, since 0° to 360° would otherwise mean only north. To search every direction, leave the bearing out.
+- Distances whose `max` is under their `min` are refused.
+- Adjoiners match exactly unless tolerances are given, and never include the course's own deed.
+- With `either`, a course that matches both ways is listed once, and not as reversed.
+- Results and ties are in order of book, page, entry and course. Sorting by azimuth goes by the stored number, so 5° comes before 355° even in a search across north.
+- Books are found and sorted without regard to the case of A to Z, extra spaces or leading zeros, and book 9 comes before book 10. A page is a whole number from 1.
+- Deeds and searches aren't edited. To correct one, remove it and enter it again.
+- A book has up to 40 characters, a call or a search's name 200, and a deed 1 to 2,000 calls. A page has up to 500 results, or 100 items of another list.
+- A sheet shows the courses as they were at one moment. One of over 100,000 is refused with 422, and never cut short.
+- A sheet has an apostrophe before any cell that a spreadsheet would run, or any book that it would change.
+- A key is shown once. It ends when its abstractor changes their password or is disabled, and gets 401 from a route that needs a session.
+- There's no password reset. A disabled abstractor's deeds stay.

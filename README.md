@@ -1,3 +1,77 @@
 # Deed call search
 
-An HTTP service on Postgres that stores the courses of recorded deeds, and searches them by bearing and distance.
+An HTTP service on Postgres for title abstractors. It stores the courses of recorded deeds, runs saved searches by bearing and distance, finds adjoining deeds that call the same line, and downloads the results as CSV.
+
+## Running it
+`stet release` builds it in out/. It needs Postgres 14 or later, and these settings:
+
+| Setting | |
+|-|-|
+| `DATABASE_URL` | The database, whose tables it creates |
+| `ADMIN_NAME`, `ADMIN_PASSWORD` | The first admin, who's added once |
+| `HOST`, `PORT` | Where it listens, which is 127.0.0.1:8080 by default |
+| `HOSTS` | The host names that it answers to, once it's deployed |
+
+To try it on a development database, build it with `stet build`, and then:
+
+    ADMIN_NAME=admin ADMIN_PASSWORD='metes and bounds' kit/bin/with-database tmp/main
+
+In another shell, log in, enter two deeds, and search them:
+
+```sh
+URL=http://127.0.0.1:8080
+TOKEN=$(curl -s $URL/login --json '{"name": "admin", "password": "metes and bounds"}' |
+  sed 's/.*"token":"\([^"]*\)".*/\1/')
+api() { curl -s -w '\n' -H "Authorization: Bearer $TOKEN" "$@"; }
+
+api $URL/deeds --json '{"book": "112", "page": 40, "calls": ["N 2 E 5 chains", "S 88 E 120.50 feet"]}'
+api $URL/deeds --json '{"book": "98", "page": 7, "calls": ["S 2 W 330 feet", "N 4 W 19 rods"]}'
+api $URL/searches --json '{"name": "North lines", "bearing": {"from": "355°", "to": "5°"},
+  "distance": {"min": "300 feet", "max": "330 feet"}}'
+api "$URL/searches/1/courses?sort=-distance&limit=50"
+api $URL/searches/1/courses.csv
+api "$URL/deeds/1/courses/1/adjoiners?bearing_within=0-30&distance_within=1ft"
+api $URL/keys --json '{"label": "nightly script", "password": "metes and bounds"}'
+```
+
+## Routes
+Send a session's token or a script's key as a bearer token. In replies, azimuths are in arcseconds and distances in hundredths of a foot.
+
+| Route | Takes | Who |
+|-|-|-|
+| `POST /login` | `name`, `password` | Anyone |
+| `POST /logout` | | Session |
+| `POST /password` | `old_password`, `new_password` | Session |
+| `POST /abstractors`, `GET /abstractors` | `name`, `password` to add one | Admin |
+| `POST /abstractors/:id/disable`, `…/enable` | | Admin |
+| `POST /keys`, `GET /keys`, `DELETE /keys/:id` | `label`, `password` to make one | Session |
+| `POST /deeds` | `book`, `page`, `calls` | Session |
+| `DELETE /deeds/:id` | | Whoever entered it, or an admin |
+| `GET /deeds`, `GET /deeds/:id` | `?book=&page=` for the list | Session or key |
+| `POST /searches` | `name`, and any of `bearing`, `distance` and `direction` | Session or key |
+| `GET /searches`, `GET /searches/:id`, `DELETE /searches/:id` | | Its owner's session or key |
+| `GET /searches/:id/courses`, `…/courses.csv` | `?sort=` | Its owner's session or key |
+| `GET /deeds/:id/courses/:number/adjoiners`, `…/adjoiners.csv` | `?bearing_within=&distance_within=&sort=` | Session or key |
+
+- **A call** is a bearing and a distance, and may begin with "thence". A bearing is like `N 45°30'15" E`, `N 45-30-15 E`, `South 2 degrees West` or `due north`. A distance is in chains, links, rods (or poles or perches) and feet, as in `1,320.50 ft` or `4 chains 10 links`.
+- **A search's bearings** run clockwise from `from` to `to`, and each is an azimuth such as `355°30'` or a quadrant bearing. Its `direction` is `as_written`, which is the default, `reversed` or `either`. A result `is_reversed` if it matched from its other end.
+- **`sort`** lists any of `book`, `page`, `deed_id`, `number`, `call`, `azimuth` and `distance`, with a minus sign for descending.
+- **Lists** take a `limit`, and the last page's `next` as `after`. The list of abstractors isn't paged.
+- **An error** is JSON with an `error`, and the `field` if one is at fault, such as `calls[3]`.
+- **To retry a deed or a search safely,** send the same `idempotency-key` header again.
+
+## What's proved, and what's tested
+Proved for every input:
+- Each quadrant's angle becomes the spec's azimuth, below 1,296,000, and due north is 0 on either side.
+- A bearing with both of its letters swapped has the opposite azimuth.
+- Amounts of chains, rods, feet and links add up to their exact length. The sum is refused only if it isn't whole hundredths of a foot, or is over 100,000,000 feet.
+- The filter that's built from a search's ranges passes just the courses that are in them, across north too, and in the direction that's asked for.
+- The ranges for adjoiners have just the courses that are within the tolerances of the line, from either end.
+
+Only tested:
+- Reading the text of a call or a range, saving a search's ranges, and marking a result as reversed.
+- That the database's answers, sort orders, pages and sheets agree with the filter. test/model.py compares them with a plain model.
+- That a deed is saved whole and once, despite crashes and lost replies.
+- Who may see or change what, and when a key stops working.
+
+The database also refuses an azimuth that's out of range.
