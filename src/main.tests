@@ -381,6 +381,54 @@ test "adjoiners download as a sheet, where a book's name can't run as a formula"
   })
 }
 
+// ## The order of ties
+
+// A and B share a page, and C is in an earlier book. Their ids are 1, 2 and 3.
+fn enter_deeds_a_b_c(client: TestClient) {
+  _ = enter(client, "112", 40, ["N 2 E 5 chains", "S 88 E 120 feet"])
+  _ = enter(client, "112", 40, ["S 2 W 330 feet", "N 88 W 120 feet"])
+  _ = enter(client, "98", 7, ["N 2 E 20 rods", "S 2 W 5 chains"])
+}
+
+// A2 is deed A's second course.
+fn course_name(deed_id: Str, number: Str) -> Text {
+  "{deed_id.replace("1", "A").replace("2", "B").replace("3", "C")}{number}"
+}
+
+// Checks the order of the courses at `path`, on pages of several sizes and in the sheet.
+fn expect_order(client: TestClient, path: Str, sort: Str, expected: Str) {
+  for limit in [1, 4, 500] {
+    pages = "{path}?sort={sort}&limit={limit}"
+    (deed_ids, numbers) = (all_of(client, pages, "deed_id"), all_of(client, pages, "number"))
+    names = List.filled_by(numbers.size, at => course_name(deed_ids[at], numbers[at]))
+    expect names.join(" ") == expected
+  }
+
+  rows = csv.rows(client.get("{path}.csv?sort={sort}").body, ',')
+  expect rows[1..].map(cells => course_name(cells[7], cells[2])).join(" ") == expected
+}
+
+test "a minus sign turns only its own field of a search, and ties stay ascending" {
+  with_server(() => {
+    ann = add_abstractor("ann")
+    enter_deeds_a_b_c(ann)
+    path = "{save(ann, `{"name":"all"}`)}/courses"
+    expect_order(ann, path, "-book,-page", "A1 A2 B1 B2 C1 C2")
+    expect_order(ann, path, "book,page,-distance", "C1 C2 A1 B1 A2 B2")
+    expect_order(ann, path, "-book,-page,-deed_id", "B1 B2 A1 A2 C1 C2")
+    expect_order(ann, path, "-book,-page,-number", "A2 B2 A1 B1 C2 C1")
+    expect_order(ann, path, "-distance", "C1 C2 A1 B1 A2 B2")
+  })
+}
+
+test "adjoiners from the latest recording back keep each deed's courses in order" {
+  with_server(() => {
+    ann = add_abstractor("ann")
+    enter_deeds_a_b_c(ann)
+    expect_order(ann, "/deeds/1/courses/1/adjoiners", "-book,-page", "B1 C1 C2")
+  })
+}
+
 // ## Scripts' keys
 
 fn add_key(client: TestClient, password: Str) -> Reply {
