@@ -1,5 +1,6 @@
 #!/usr/bin/env python3
 # Compares the built server's searches, pages, sheets and adjoiners with a plain model of SPEC.md.
+import itertools
 import random
 
 from service import call, running
@@ -19,6 +20,7 @@ DISTANCES = {
     "500 links": 33000,
     "1,320 ft": 132000,
 }
+SORT_FIELDS = ["book", "page", "deed_id", "number", "call", "azimuth", "distance"]
 
 
 def written(angle):
@@ -46,9 +48,16 @@ def contains(start, end, azimuth):
     return (azimuth >= start or azimuth <= end) if start > end else start <= azimuth <= end
 
 
-def compare(token, path, query, found):
+def random_sort():
+    """Returns any fields in any order, each in either direction. A field may be named twice."""
+    fields = rng.sample(SORT_FIELDS, rng.randint(0, len(SORT_FIELDS)))
+    if fields and rng.random() < 0.2:
+        fields.insert(rng.randint(0, len(fields)), rng.choice(fields))
+    return ",".join(rng.choice(["", "-"]) + field for field in fields)
+
+
+def compare(token, path, query, sort, found):
     """Checks the pages and the sheet at `path`. Each of `found` is a course and if it's reversed."""
-    sort = rng.choice(["azimuth", "-azimuth", "distance", "-distance,azimuth", "-book", "page", ""])
     for key in reversed([*filter(None, sort.split(",")), "book", "page", "deed_id", "number"]):
         found.sort(key=lambda pair: pair[0][key.lstrip("-")], reverse=key.startswith("-"))
     expected = [{**course, "book": str(course["book"]), "is_reversed": is_reversed}
@@ -56,7 +65,7 @@ def compare(token, path, query, found):
 
     items, after = [], ""
     while after is not None:
-        page = call(token, "GET", f"{path}?{query}sort={sort}&limit={rng.choice([7, 60])}&after={after}")
+        page = call(token, "GET", f"{path}?{query}sort={sort}&limit={rng.choice([1, 7, 60])}&after={after}")
         items, after = items + page["items"], page.get("next")
     assert items == expected, (path, query, sort)
 
@@ -79,7 +88,7 @@ def check_search(token, courses):
         if (forward or backward) and DISTANCES[least] <= course["distance"] <= DISTANCES[most]:
             found.append((course, not forward))
     search_id = call(token, "POST", "/searches", search, 201)["id"]
-    compare(token, f"/searches/{search_id}/courses", "", found)
+    compare(token, f"/searches/{search_id}/courses", "", random_sort(), found)
 
 
 def check_adjoiners(token, courses):
@@ -91,12 +100,23 @@ def check_adjoiners(token, courses):
         if is_near and min(gap, TURN // 2 - gap) <= seconds and course["deed_id"] != line["deed_id"]:
             found.append((course, gap > seconds))
     path = f"/deeds/{line['deed_id']}/courses/{line['number']}/adjoiners"
-    compare(token, path, f"bearing_within=0-0-{seconds}&distance_within=0.0{hundredths}ft&", found)
+    query = f"bearing_within=0-0-{seconds}&distance_within=0.0{hundredths}ft&"
+    compare(token, path, query, random_sort(), found)
+
+
+def check_sorts(token, courses):
+    """Sorts all of the courses, which have the most ties, by every sort of up to two fields and by longer ones."""
+    path = f"/searches/{call(token, 'POST', '/searches', {'name': 'All'}, 201)['id']}/courses"
+    keys = [sign + field for field in SORT_FIELDS for sign in ["", "-"]]
+    short = [",".join(sort) for size in range(3) for sort in itertools.product(keys, repeat=size)]
+    for sort in short + [random_sort() for _ in range(100)]:
+        compare(token, path, "", sort, [(course, False) for course in courses])
 
 
 with running() as session:
     all_courses = [course for _ in range(40) for course in enter_deed(session)]
     key = call(session, "POST", "/keys", {"label": "model", "password": "metes and bounds"}, 201)["key"]
+    check_sorts(key, all_courses)
     for _ in range(100):
         check_search(key, all_courses)
         check_adjoiners(key, all_courses)
