@@ -70,8 +70,9 @@ fn Lookup.query(self) -> db_query.Query {
     filter = :all_of([filter, :none_of([filters.compare("deed_id", :equal, :int(id))])])
   }
 
+  // The table's key is named too, since db_query would order it in the last field's direction.
   var sort = filters.parse_sort(@order.sort)
-  for field in ["book", "page"] {
+  for field in ["book", "page", "deed_id", "number"] {
     if not sort.any(key => key.path == [field]) { sort.push(filters.Sort { path: [field] }) }
   }
 
