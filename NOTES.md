@@ -1,29 +1,32 @@
 # Notes
 
 ## Open questions
-- **What of a distance that isn't a whole number of hundredths of a foot,** such as 12.25 rods or 120.505 feet? The spec asks for exact rules and gives no rounding, so the call is refused.
-- **Does a book and page name just one deed?** Short deeds can share a page, so it's taken not to. A deed that's entered twice is then stored twice, and adjoins itself.
-- **Does every search match reversed calls?** The spec's range "contains" only its own azimuths, so a saved search matches them only if it says so. Looking for the same line always does.
-- **Who shares what?** The service is taken to serve one office and one set of deed books. Every abstractor sees every deed, and only their own searches.
+None.
 
 ## Rules that always hold
 1. A call is stored with the azimuth that its bearing means, from 0 up to but not including 1,296,000, and due north is 0 on either side.
 2. A distance is stored exactly. A call that can't be read exactly is refused, and never guessed at or rounded.
-3. A search finds every course in its ranges and no other, even if it crosses north, and its pages and its sheet show each of them once.
+3. A search finds every course in its ranges and no other, even if it crosses north.
 4. A deed that calls my line from the other end is found.
 5. A deed is stored with all of its courses, or not at all.
 6. Nobody else sees my searches, and only I or an admin can remove a deed that I entered.
 7. A script's key can't change a deed or make another key, and stops working when it's revoked.
+8. Whatever the sort, results that tie are in ascending order of book, page, entry and course.
+9. Pages of any size and the sheet give the same courses in the same order, each once.
 
 ## Other rules
+- The service is for one office, whose deeds are shared and whose searches are private.
+- Several deeds may share a book and page. So a deed that's entered twice is stored twice, and adjoins itself.
 - A quadrant's angle is at most 90°. Degrees, minutes and seconds are whole, since 45.30 could mean 45°18' or 45°30'.
 - A call ends with its distance, so "to an iron pin" has to be left off. Fractions such as 1/2 are written as decimals, with a digit before the point.
 - A chain is 66 feet, a rod 16.5 and a link 0.66. A distance has each unit at most once, and may be zero.
+- A distance that isn't a whole number of hundredths of a foot, such as 12.25 rods or 120.505 feet, is refused, and never rounded.
 - A range includes both of its ends, and one that starts at its end has just that bearing. 360° is refused, since 0° to 360° would otherwise mean only north. To search every direction, leave the bearing out.
 - Distances whose `max` is under their `min` are refused.
+- A saved search matches reversed calls only if it asks to. Adjoiners always do.
 - Adjoiners match exactly unless tolerances are given, and never include the course's own deed.
 - With `either`, a course that matches both ways is listed once, and not as reversed.
-- Results and ties are in order of book, page, entry and course. Sorting by azimuth goes by the stored number, so 5° comes before 355° even in a search across north.
+- Sorting by azimuth goes by the stored number, so 5° comes before 355° even in a search across north.
 - Books are found and sorted without regard to the case of A to Z, extra spaces or leading zeros, and book 9 comes before book 10. A page is a whole number from 1.
 - Deeds and searches aren't edited. To correct one, remove it and enter it again.
 - A book has up to 40 characters, a call or a search's name 200, and a deed 1 to 2,000 calls. A page has up to 500 results, or 100 items of another list.

@@ -55,7 +55,7 @@ Send a session's token or a script's key as a bearer token. In replies, azimuths
 
 - **A call** is a bearing and a distance, and may begin with "thence". A bearing is like `N 45°30'15" E`, `N 45-30-15 E`, `South 2 degrees West` or `due north`. A distance is in chains, links, rods (or poles or perches) and feet, as in `1,320.50 ft` or `4 chains 10 links`.
 - **A search's bearings** run clockwise from `from` to `to`, and each is an azimuth such as `355°30'` or a quadrant bearing. Its `direction` is `as_written`, which is the default, `reversed` or `either`. A result `is_reversed` if it matched from its other end.
-- **`sort`** lists any of `book`, `page`, `deed_id`, `number`, `call`, `azimuth` and `distance`, with a minus sign for descending.
+- **`sort`** lists any of `book`, `page`, `deed_id`, `number`, `call`, `azimuth` and `distance`, with a minus sign for descending. Results follow those fields, and a minus sign turns only the one that it's on. Results that tie on all of them, or that have no `sort`, are in ascending order of book, page, entry (`deed_id`) and course (`number`). So `sort=-book,-page` lists the latest recording first, with each deed's courses first to last.
 - **Lists** take a `limit`, and the last page's `next` as `after`. The list of abstractors isn't paged.
 - **An error** is JSON with an `error`, and the `field` if one is at fault, such as `calls[3]`.
 - **To retry a deed or a search safely,** send the same `idempotency-key` header again.
@@ -70,7 +70,7 @@ Proved for every input:
 
 Only tested:
 - Reading the text of a call or a range, saving a search's ranges, and marking a result as reversed.
-- That the database's answers, sort orders, pages and sheets agree with the filter. test/model.py compares them with a plain model.
+- That the database's answers, sort orders, pages and sheets agree with the filter. test/model.py compares them, and the order of ties, with a plain model.
 - That a deed is saved whole and once, despite crashes and lost replies.
 - Who may see or change what, and when a key stops working.
 
