@@ -61,6 +61,22 @@ test "a distance that could be misread is refused" {
   expect read_call("N 45 E {distance}") fails :bad_distance
 }
 
+test "a decimal point with a stray space is refused, as it is without one" {
+  angle = each("45. 30", "45 . 30", "45, 30", "45 ,30", "45.\u{a0}30", "45°. 30", "45 30. 5", ". 5")
+  expect read_call("N {angle} E 10 ft") fails :bad_angle
+  expect read_direction("N {angle} E") fails :bad_angle
+  expect read_angle(angle) fails :bad_angle
+}
+
+expect read_direction("355. 30") fails :bad_angle
+expect read_call(each("N 45 E . 5 chains", "N 45 E 4 chains . 5 links")) fails :bad_distance
+expect read_distance(each(". 5 ft", "120. 50 ft")) fails :bad_distance
+
+test "a period may end an abbreviation, and a comma may follow a mark" {
+  text = each("N. 45 deg. 30 min. E. 4 chs. 10 lks.", "N 45°, 30', E, 4 chains, 10 links")
+  expect read_call(text) == Call { azimuth: 163_800, distance: 27_060 }
+}
+
 expect read_call(`N 45°30' 120 feet`) fails :bad_distance
 expect read_call("N 45 E 4 1/2 chains") fails :bad_character
 expect read_distance(each("120.505 feet", "12.25 rods", "1.0001 chains")) fails :inexact

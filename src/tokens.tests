@@ -13,6 +13,9 @@ expect spelled("N. 45º 30′ 15\u{2033} E.,") == `n #45 degrees #30 ' #15 " e`
 expect spelled("30’\u{a0}15''") == `#30 ' #15 "`
 expect spelled("1,320.50 ft.; 4 chains,10 links") == "#1,320.50 ft #4 chains #10 links"
 expect spelled("E .5 chains") == "e #.5 chains"
+expect spelled(each("45. 30", "45 . 30", "45, 30", "45 ,30", "45.; 30")) == "#45 . #30"
+expect spelled("E . 5 chains") == "e . #5 chains"
+expect spelled("E., 5. chs. 30. ") == "e #5 chs #30"
 expect spelled("-5") == "- #5"
 expect spelled("") == ""
 expect spelled(each("4½ chains", "4 1/2 chains", "±5", "5\u{0}")) is none
