@@ -1,41 +1,68 @@
 // Splits what an abstractor typed into numbers and words.
+import ./spelling { Piece }
 
 // A number keeps its periods and commas, so that its reader can refuse one such as 120,50 or .5.
 // A word is in lower case, and may be a single mark.
 pub type Token = number(Text) | word(Text)
 
-// What word processors make of the marks, and their plain spellings.
-const spellings: List<(Text, Text)> = [
-  ("\u{a0}", " "),
-  ("°", " degrees "),
-  ("º", " degrees "),
-  ("′", "'"),
-  ("’", "'"),
-  ("\u{2033}", "\""),
-  ("”", "\""),
-  ("''", "\""),
-]
+pub spec fn piece_of(token: Token) -> Piece {
+  match token {
+    :number(text) => Piece { is_number: true, text: text.bytes }
+    :word(text) => Piece { is_number: false, text: text.bytes }
+  }
+}
 
 // Returns none if the text has a character that no call uses.
 pub fn split(text: Str) -> List<Token>? {
-  var plain = text.lower_ascii()
-  for (fancy, spelling) in spellings { plain = plain.replace(fancy, spelling) }
+  claim (result is not none) == every byte in spelling.plain(text) { spelling.is_allowed(byte) }
+  claim if result is some(tokens) {
+    tokens.map(token => piece_of(token)) == spelling.pieces(spelling.plain(text), 0)
+  }
+
+  split_plain(respell(text))
+}
+
+// Undoes what word processors make of the marks.
+fn respell(text: Str) -> Text {
+  claim result == spelling.plain(text)
+
+  var plain = text.lower_ascii().replace("\u{a0}", " ")
+  plain = plain.replace("°", " degrees ").replace("º", " degrees ")
+  plain = plain.replace("′", "'").replace("’", "'")
+  plain.replace("\u{2033}", "\"").replace("”", "\"").replace("''", "\"")
+}
+
+fn split_plain(plain: Str) -> List<Token>? {
+  claim (result is not none) == every byte in plain.bytes { spelling.is_allowed(byte) }
+  claim if result is some(tokens) {
+    tokens.map(token => piece_of(token)) == spelling.pieces(plain, 0)
+  }
 
   var tokens = List<Token>(), at = 0
   while at < plain.size {
+    invariant every i in 0..at { spelling.is_allowed(plain[i]) }
+    invariant tokens.map(token => piece_of(token)) + spelling.pieces(plain, at)
+      == spelling.pieces(plain, 0)
+    invariant not (spelling.is_digit_at(plain, at - 1)
+      and at < plain.size
+      and is_in_number(plain, at))
+
     start = at
     byte = plain[at]
     if byte.is_letter() {
       while at < plain.size and plain[at].is_letter() { at += 1 }
+      prove spelling.run_end(plain, start) == at
       tokens.push(:word(plain[start..at]))
     } else if begins_number(plain, at) {
       while is_in_number(plain, at) { at += 1 }
+      prove spelling.run_end(plain, start) == at
       tokens.push(:number(plain[start..at]))
     } else if byte is '\'' | '"' | '-' {
       at += 1
       tokens.push(:word(plain[start..at]))
     } else if is_in_gap(plain, at) {
       while is_in_gap(plain, at) { at += 1 }
+      prove spelling.run_end(plain, start) == at
       if may_be_decimal_point(plain, start, at) { tokens.push(:word(".")) }
     } else {
       return none
