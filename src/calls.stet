@@ -3,7 +3,8 @@
 import error
 import ./bearings { Angle, Azimuth, Bearing, Quadrant }
 import ./distances { Distance, Part, Unit }
-import ./tokens { Token }
+import ./grammar
+import ./tokens { Token, as_pieces, piece_of }
 
 pub data Call { azimuth: Azimuth, distance: Distance }
 
@@ -31,6 +32,8 @@ pub fn read_call(text: Str) -> Call {
 
 // Reads either an azimuth, such as 355°30', or a bearing, such as N 4°30' W.
 pub fn read_direction(text: Str) -> Azimuth {
+  claim if grammar.direction_in(text) is some(meant) { succeeds and result == meant } else { fails }
+
   words = tokens_of(text)
   if words.first() is some(:number(_)) {
     return Azimuth.of(arcseconds_of(words)) else fail Refusal.full_turn
@@ -41,17 +44,35 @@ pub fn read_direction(text: Str) -> Azimuth {
   bearing.azimuth()
 }
 
-pub fn read_angle(text: Str) -> Angle { angle_of(tokens_of(text)) }
+pub fn read_angle(text: Str) -> Angle {
+  claim if grammar.angle_in(text) is some(meant) { succeeds and result == meant } else { fails }
+
+  angle_of(tokens_of(text))
+}
 
 pub fn read_distance(text: Str) -> Distance { distance_of(tokens_of(text)) }
 
-fn tokens_of(text: Str) -> List<Token> { tokens.split(text) else fail Refusal.bad_character }
+fn tokens_of(text: Str) -> List<Token> {
+  claim if grammar.pieces_of(text) is some(pieces) {
+    succeeds and as_pieces(result) == pieces
+  } else {
+    fails
+  }
+
+  tokens.split(text) else fail Refusal.bad_character
+}
 
 // ## Bearings
 
 type Point = north | east | south | west
 
 fn point_of(token: Token) -> Point? {
+  claim if result is some(point) {
+    grammar.compass(piece_of(token)) == some(Int(point) * 90)
+  } else {
+    grammar.compass(piece_of(token)) is none
+  }
+
   :word(word) = token else return none
   Point.all.first_where(point => word == point.name or word == point.name[..1])
 }
@@ -73,11 +94,28 @@ table due(point: Point) -> Bearing {
 
 // Returns the bearing that `words` begins with, and the words after it.
 fn take_bearing(words: [Token]) -> (Bearing, [Token]) {
+  spec pieces = as_pieces(words)
+  claim if succeeds {
+    result.1.size <= words.size
+      and result.1 == words[words.size - result.1.size..]
+      and grammar.bearing(pieces[..words.size - result.1.size]) == some(result.0.azimuth())
+  }
+
+  // If any bearing has only a measure after it, then that's the one which is taken.
+  claim every cut in 0..=words.size {
+    if grammar.bearing(pieces[..cut]) is not none
+        and (every i in cut..words.size { grammar.is_in_measure(pieces[i]) }) {
+      succeeds and result.1.size == words.size - cut
+    }
+  }
+
   named = tokens.skip(words, ["due"])
   first = named.first() else fail Refusal.bad_bearing
   from = point_of(first) else fail Refusal.bad_bearing
   rest = named[1..]
   for at, token in rest {
+    invariant every i in 0..at { grammar.compass(piece_of(rest[i])) is none }
+
     toward = point_of(token) else continue
     quadrant = quadrant_of(from, toward) else fail Refusal.bad_bearing
     return (Bearing { quadrant, angle: angle_of(rest[..at]) }, rest[at + 1..])
@@ -87,6 +125,12 @@ fn take_bearing(words: [Token]) -> (Bearing, [Token]) {
 }
 
 fn angle_of(words: [Token]) -> Angle {
+  claim if grammar.angle(as_pieces(words)) is some(meant) and meant <= 90 * 3_600 {
+    succeeds and result == meant
+  } else {
+    fails
+  }
+
   Angle.of(arcseconds_of(words)) else fail Refusal.over_right_angle
 }
 
@@ -99,11 +143,17 @@ table Place | arcseconds: Int | most: Int | marks: [Str] {
 // Reads degrees, and then any minutes and seconds. A mark may be left out, but has to be the right
 // one for its place. There are no decimals, since surveyors also write 45°30' as 45.30.
 fn arcseconds_of(words: [Token]) -> Int {
+  claim if grammar.angle(as_pieces(words)) is some(meant) {
+    succeeds and result == meant
+  } else {
+    fails
+  }
+
   var rest = words, total = 0
   for place in Place.all {
     if place is not :degrees { rest = tokens.skip(rest, ["-"]) }
     [:number(digits), ..] = rest else fail Refusal.bad_angle
-    count = digits.to_int() else fail Refusal.bad_angle
+    count = digits.bytes.parse_digits(10) else fail Refusal.bad_angle
     if count > place.most { fail Refusal.bad_angle }
     total += count * place.arcseconds
     rest = tokens.skip(rest[1..], place.marks)

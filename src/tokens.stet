@@ -1,9 +1,12 @@
 // Splits what an abstractor typed into numbers and words.
+import ./grammar
 import ./spelling { Piece }
 
 // A number keeps its periods and commas, so that its reader can refuse one such as 120,50 or .5.
 // A word is in lower case, and may be a single mark.
 pub type Token = number(Text) | word(Text)
+
+pub spec fn as_pieces(tokens: [Token]) -> [Piece] { tokens.map(token => piece_of(token)) }
 
 pub spec fn piece_of(token: Token) -> Piece {
   match token {
@@ -16,7 +19,7 @@ pub spec fn piece_of(token: Token) -> Piece {
 pub fn split(text: Str) -> List<Token>? {
   claim (result is not none) == every byte in spelling.plain(text) { spelling.is_allowed(byte) }
   claim if result is some(tokens) {
-    tokens.map(token => piece_of(token)) == spelling.pieces(spelling.plain(text), 0)
+    as_pieces(tokens) == spelling.pieces(spelling.plain(text), 0)
   }
 
   split_plain(respell(text))
@@ -34,15 +37,12 @@ fn respell(text: Str) -> Text {
 
 fn split_plain(plain: Str) -> List<Token>? {
   claim (result is not none) == every byte in plain.bytes { spelling.is_allowed(byte) }
-  claim if result is some(tokens) {
-    tokens.map(token => piece_of(token)) == spelling.pieces(plain, 0)
-  }
+  claim if result is some(tokens) { as_pieces(tokens) == spelling.pieces(plain, 0) }
 
   var tokens = List<Token>(), at = 0
   while at < plain.size {
     invariant every i in 0..at { spelling.is_allowed(plain[i]) }
-    invariant tokens.map(token => piece_of(token)) + spelling.pieces(plain, at)
-      == spelling.pieces(plain, 0)
+    invariant as_pieces(tokens) + spelling.pieces(plain, at) == spelling.pieces(plain, 0)
     invariant not (spelling.is_digit_at(plain, at - 1)
       and at < plain.size
       and is_in_number(plain, at))
@@ -105,6 +105,7 @@ pub fn begins_with(tokens: [Token], words: [Str]) -> Bool {
 // Returns `tokens` without its first, if that's one of `words`.
 pub fn skip(tokens: [Token], words: [Str]) -> [Token] {
   from tokens
+  claim as_pieces(result) == grammar.after(as_pieces(tokens), words)
 
   if begins_with(tokens, words) { tokens[1..] } else { tokens }
 }
