@@ -4,6 +4,7 @@ import error
 import ./bearings { Angle, Azimuth, Bearing, Quadrant }
 import ./distances { Distance, Part, Unit }
 import ./grammar
+import ./spelling { Piece }
 import ./tokens { Token, as_pieces, piece_of }
 
 pub data Call { azimuth: Azimuth, distance: Distance }
@@ -25,9 +26,25 @@ pub fn Refusal.in_field(self, field: Str) -> error.Error {
 }
 
 pub fn read_call(text: Str) -> Call {
+  // A call is read as what it means, and anything else is refused.
+  claim if succeeds {
+    any cut: Size { grammar.means(text, cut, result.azimuth, result.distance) }
+  }
+
+  // Every call is accepted, and none could also mean something else.
+  claim every cut: Size {
+    if grammar.call_in(text, cut) is not none {
+      succeeds and grammar.means(text, cut, result.azimuth, result.distance)
+    }
+  }
+
   words = tokens_of(text)
-  (bearing, rest) = take_bearing(tokens.skip(words, ["thence"]))
-  Call { azimuth: bearing.azimuth(), distance: distance_of(rest) }
+  call = tokens.skip(words, ["thence"])
+  (bearing, rest) = take_bearing(call)
+  prove as_pieces(rest) == as_pieces(call)[call.size - rest.size..]
+  distance = distance_of(rest)
+  prove grammar.means(text, call.size - rest.size, bearing.azimuth(), distance)
+  Call { azimuth: bearing.azimuth(), distance }
 }
 
 // Reads either an azimuth, such as 355°30', or a bearing, such as N 4°30' W.
@@ -50,7 +67,11 @@ pub fn read_angle(text: Str) -> Angle {
   angle_of(tokens_of(text))
 }
 
-pub fn read_distance(text: Str) -> Distance { distance_of(tokens_of(text)) }
+pub fn read_distance(text: Str) -> Distance {
+  claim if grammar.distance_in(text) is some(meant) { succeeds and result == meant } else { fails }
+
+  distance_of(tokens_of(text))
+}
 
 fn tokens_of(text: Str) -> List<Token> {
   claim if grammar.pieces_of(text) is some(pieces) {
@@ -166,6 +187,9 @@ fn arcseconds_of(words: [Token]) -> Int {
 // ## Distances
 
 fn unit_of(word: Str) -> Unit? {
+  spec meant = grammar.unit(Piece { is_number: false, text: word.bytes })
+  claim if result is some(unit) { meant == some(unit.hundredths) } else { meant is none }
+
   match word {
     "chains" | "chain" | "chs" | "ch" => :chain
     "rods" | "rod" | "rds" | "rd" | "poles" | "pole" | "perches" | "perch" => :rod
@@ -177,8 +201,21 @@ fn unit_of(word: Str) -> Unit? {
 
 // Reads numbers that each have a different unit.
 fn distance_of(words: [Token]) -> Distance {
+  claim if grammar.distance(as_pieces(words)) is some(meant) {
+    succeeds and result == meant
+  } else {
+    fails
+  }
+
   var rest = words, parts = List<Part>()
+  spec whole = grammar.amounts(as_pieces(words), [])
   loop {
+    spec done = parts.sum(part => distances.exact_length(part))
+    spec left = grammar.amounts(as_pieces(rest), parts.map(part => Int(part.unit.hundredths)))
+
+    invariant done >= 0
+    invariant if left is some(length) { whole == some(done + length) } else { whole is none }
+
     [:number(number), :word(word), ..] = rest else fail Refusal.bad_distance
     unit = unit_of(word) else fail Refusal.bad_distance
     if parts.any(part => part.unit == unit) { fail Refusal.bad_distance }
@@ -197,21 +234,31 @@ fn distance_of(words: [Token]) -> Distance {
 
 // Reads a number such as 1,320.50.
 fn thousandths_of(number: Str) -> Size {
+  claim if grammar.thousandths(number) is some(meant) and meant <= 1 << 56 {
+    succeeds and result == meant
+  } else {
+    fails
+  }
+
   (whole, after_point) = number.cut('.')
-  var decimals: Text = after_point else ""
-  if not is_whole_number(whole) or not decimals.bytes.all(byte => byte.is_digit()) {
+  decimals = (after_point else "").bytes
+  if not is_whole_number(whole) or not decimals.all(byte => byte.is_digit()) {
     fail Refusal.bad_distance
   }
 
-  while decimals.ends_with("0") { _ = decimals.pop() }
-  if decimals.size > 3 { fail Refusal.inexact }
-  digits = whole.replace(",", "") + decimals.pad_end(3, '0')
-  thousandths = digits.to_int() else fail Refusal.too_long
+  if decimals.size > 3 and decimals[3..].any(byte => byte != '0') { fail Refusal.inexact }
+  var thousandths = i128(whole.replace(",", "").bytes.parse_digits(10) else fail Refusal.too_long)
+  for at in 0..3 {
+    thousandths = thousandths * 10 + ((decimals.get(at) else '0') - '0')
+  }
+
   Size.of(thousandths) else fail Refusal.too_long
 }
 
 // Commas may only separate thousands, so that 120,50 isn't taken for 12,050.
 fn is_whole_number(digits: Str) -> Bool {
+  claim (result and grammar.is_digits(digits.replace(",", ""))) == grammar.is_grouped(digits)
+
   (first, rest) = digits.cut(',')
   groups = rest else return not first.is_empty()
   1 <= first.size <= 3 and first[0] != '0' and groups.split(',').all(group => group.size == 3)

@@ -20,7 +20,7 @@ pub type Refusal = inexact | too_long
 
 // A part's length in hundred-thousandths of a foot, from the surveyor's definitions: a chain is
 // 66 feet, 4 rods or 100 links.
-spec fn exact_length(part: Part) -> Int {
+pub spec fn exact_length(part: Part) -> Int {
   chain = 66 * 100
   part.thousandths * match part.unit {
     :foot => 100

@@ -99,3 +99,82 @@ pub spec fn angle_in(text: [u8]) -> Int? {
   size = try angle(try pieces_of(text))
   if size <= 90 * 3_600 { size } else { none }
 }
+
+// ## Distances, in hundredths of a foot
+
+// A chain is 66 feet, 4 rods or 100 links.
+pub spec fn unit(piece: Piece) -> Int? {
+  chain = 66 * 100
+  if is_one_of(piece, ["feet", "foot", "ft", "'"]) { return 100 }
+  if is_one_of(piece, ["chains", "chain", "chs", "ch"]) { return chain }
+  if is_one_of(piece, ["links", "link", "lks", "lk"]) { return chain / 100 }
+  is_rod = is_one_of(piece, ["rods", "rod", "rds", "rd", "poles", "pole", "perches", "perch"])
+  if is_rod { chain / 4 } else { none }
+}
+
+// Digits, with either no commas or one before each group of three.
+pub spec fn is_grouped(whole: [u8]) -> Bool {
+  groups = whole.parts(',')
+  groups[0].size > 0
+    and (groups.size == 1 or (groups[0].size <= 3 and whole[0] != '0'))
+    and (every group in groups[1..] { group.size == 3 })
+    and is_digits(whole.replace(",", ""))
+}
+
+pub spec fn decimal_at(decimals: [u8], at: Int) -> Int {
+  if 0 <= at < decimals.size { decimals[at] - '0' } else { 0 }
+}
+
+// A thousand times the value of a number, whose decimals after the third have to be zeros.
+pub spec fn thousandths(number: [u8]) -> Int? {
+  claim if result is some(value) { value >= 0 and number.size > 0 and number[0] != '.' }
+
+  (whole, after_point) = number.cut('.')
+  decimals = after_point else []
+  if not (is_grouped(whole) and is_digits(decimals)) { return none }
+  if any at in 3..decimals.size { decimals[at] != '0' } { return none }
+  value_of_digits(whole.replace(",", ""), 10) * 1_000
+    + decimal_at(decimals, 0) * 100
+    + decimal_at(decimals, 1) * 10
+    + decimal_at(decimals, 2)
+}
+
+// A thousand times the length of one or more amounts, which may be joined by "and". Each has a
+// unit of its own, which isn't one of `used`.
+pub spec fn amounts(pieces: [Piece], used: [Int]) -> Int? {
+  decreases pieces.size
+  claim if result is some(length) {
+    length >= 0 and every piece in pieces { is_in_measure(piece) }
+  }
+
+  if pieces.size < 2 or not pieces[0].is_number { return none }
+  count = try thousandths(pieces[0].text)
+  size = try unit(pieces[1])
+  if used.has(size) { return none }
+  if pieces.size == 2 { return count * size }
+  count * size + try amounts(after(pieces[2..], ["and"]), used + [size])
+}
+
+// Nothing is rounded, and the limit is 100,000,000 feet.
+pub spec fn distance(pieces: [Piece]) -> Int? {
+  exact = try amounts(pieces, [])
+  if exact % 1_000 == 0 and exact / 1_000 <= 100_000_000 * 100 { exact / 1_000 } else { none }
+}
+
+pub spec fn distance_in(text: [u8]) -> Int? { distance(try pieces_of(text)) }
+
+// ## Calls
+
+pub spec data Call { azimuth: Int, distance: Int }
+
+// What a text means if its first `cut` pieces, after any "thence", are a bearing, and all of the
+// others are a distance. A text is a call if there's any such cut.
+pub spec fn call_in(text: [u8], cut: Int) -> Call? {
+  pieces = after(try pieces_of(text), ["thence"])
+  if not 0 <= cut <= pieces.size { return none }
+  Call { azimuth: try bearing(pieces[..cut]), distance: try distance(pieces[cut..]) }
+}
+
+pub spec fn means(text: [u8], cut: Int, azimuth: Int, distance: Int) -> Bool {
+  call_in(text, cut) is some(call) and call.azimuth == azimuth and call.distance == distance
+}
