@@ -26,6 +26,8 @@ pub fn Refusal.in_field(self, field: Str) -> error.Error {
 }
 
 pub fn read_call(text: Str) -> Call {
+  claim never panics
+
   // A call is read as what it means, and anything else is refused.
   claim if succeeds {
     any cut: Size { grammar.means(text, cut, result.azimuth, result.distance) }
@@ -49,6 +51,7 @@ pub fn read_call(text: Str) -> Call {
 
 // Reads either an azimuth, such as 355°30', or a bearing, such as N 4°30' W.
 pub fn read_direction(text: Str) -> Azimuth {
+  claim never panics
   claim if grammar.direction_in(text) is some(meant) { succeeds and result == meant } else { fails }
 
   words = tokens_of(text)
@@ -62,12 +65,14 @@ pub fn read_direction(text: Str) -> Azimuth {
 }
 
 pub fn read_angle(text: Str) -> Angle {
+  claim never panics
   claim if grammar.angle_in(text) is some(meant) { succeeds and result == meant } else { fails }
 
   angle_of(tokens_of(text))
 }
 
 pub fn read_distance(text: Str) -> Distance {
+  claim never panics
   claim if grammar.distance_in(text) is some(meant) { succeeds and result == meant } else { fails }
 
   distance_of(tokens_of(text))

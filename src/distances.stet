@@ -37,7 +37,14 @@ pub fn total(parts: [Part]) -> Distance {
     == (parts.sum(part => exact_length(part)) % 1_000 == 0
       and parts.sum(part => exact_length(part)) <= 100_000_000 * 100_000)
 
-  exact = parts.sum(part => i128(part.thousandths) * part.unit.hundredths)
+  var exact: i128 = 0
+  for at, part in parts {
+    invariant exact == parts[..at].sum(each => exact_length(each))
+      and 0 <= exact <= at * 6_600 * (1 << 56)
+
+    exact += i128(part.thousandths) * part.unit.hundredths
+  }
+
   if exact > max_distance * 1_000 { fail Refusal.too_long }
   if exact % 1_000 != 0 { fail Refusal.inexact }
   Int(exact / 1_000)

@@ -73,6 +73,10 @@ pub spec fn compass(piece: Piece) -> Int? {
 
 // The azimuth of a point of the compass, or of an angle between two, which may follow "due".
 pub spec fn bearing(pieces: [Piece]) -> Int? {
+  claim if result is not none {
+    every piece in pieces { not spelling.is_stray_point(piece) }
+  }
+
   named = after(pieces, ["due"])
   from = try compass(try named.first())
   if named.size == 1 { return from * 3_600 }
@@ -177,4 +181,15 @@ pub spec fn call_in(text: [u8], cut: Int) -> Call? {
 
 pub spec fn means(text: [u8], cut: Int, azimuth: Int, distance: Int) -> Bool {
   call_in(text, cut) is some(call) and call.azimuth == azimuth and call.distance == distance
+}
+
+// ## What must never happen
+
+// No reader guesses whether "45. 30" is one number or two, wherever in a text that is.
+pub proof fn a_broken_decimal_is_refused(text: [u8], left: Int, right: Int, cut: Int) {
+  require spelling.is_broken_decimal(spelling.plain(text), left, right)
+  claim call_in(text, cut) is none
+  claim direction_in(text) is none and angle_in(text) is none and distance_in(text) is none
+
+  spelling.keeps_broken_decimal(spelling.plain(text), left, right, 0)
 }
