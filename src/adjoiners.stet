@@ -9,6 +9,7 @@ import ./bearings { Azimuth }
 import ./calls
 import ./criteria
 import ./distances { Distance }
+import ./grammar
 import ./results { Hit, Lookup, Order, Paging }
 
 pub fn add_routes(edit router: http.Router<Text>) {
@@ -24,6 +25,19 @@ data Tolerances is http.Query { bearing_within: Text = "0", distance_within: Tex
 data Line is Row { azimuth: Azimuth, distance: Distance }
 
 fn lookup(deed_id: Int, number: Int, tolerances: Tolerances, order: Order) -> Lookup {
+  claim if succeeds {
+    result.except_deed == some(deed_id) and result.order == order
+  }
+
+  // The line is the one that the database returned, and the tolerances are what their texts mean.
+  claim if succeeds {
+    any db.one<Line>(_) returned some(line) {
+      grammar.angle_in(tolerances.bearing_within) is some(angle)
+        and grammar.distance_in(tolerances.distance_within) is some(length)
+        and result.criteria == criteria.same_line(line.azimuth, line.distance, angle, length)
+    }
+  }
+
   angle = calls.read_angle(tolerances.bearing_within) catch refusal {
     fail refusal.in_field("bearing_within")
   }
@@ -50,6 +64,8 @@ fn list_adjoiners(
   order: Order,
   paging: Paging,
 ) -> Page<Hit> {
+  claim before Lookup.page(asked, _) { lookup(id, number, tolerances, order) returned asked }
+
   lookup(id, number, tolerances, order).page(paging)
 }
 
@@ -60,5 +76,7 @@ fn download(
   tolerances: Tolerances,
   order: Order,
 ) -> http.Response {
+  claim before Lookup.sheet(asked, _) { lookup(id, number, tolerances, order) returned asked }
+
   lookup(id, number, tolerances, order).sheet("deed-{id}-course-{number}-adjoiners.csv")
 }

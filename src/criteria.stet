@@ -30,7 +30,7 @@ pub fn same_line(azimuth: Azimuth, distance: Distance, angle: Angle, length: Dis
   }
 }
 
-spec fn Criteria.wants(self, azimuth: Azimuth, distance: Distance) -> Bool {
+pub spec fn Criteria.wants(self, azimuth: Azimuth, distance: Distance) -> Bool {
   forward = @azimuths.contains(azimuth)
   backward = @azimuths.contains(bearings.opposite(azimuth))
   @lengths.min <= distance <= @lengths.max and match @direction {
@@ -40,20 +40,30 @@ spec fn Criteria.wants(self, azimuth: Azimuth, distance: Distance) -> Bool {
   }
 }
 
-// Whether `filter` lets through a course with this azimuth and distance.
-spec fn passes(filter: Filter, azimuth: Azimuth, distance: Distance) -> Bool? {
-  filters.meaning(filter, name => field_of(name, azimuth, distance), (_, _) => none)
+// Whether `filter` lets through a course of this deed, with this azimuth and distance.
+pub spec fn passes(filter: Filter, deed_id: Int, azimuth: Azimuth, distance: Distance) -> Bool? {
+  filters.meaning(filter, name => field_of(name, deed_id, azimuth, distance), (_, _) => none)
 }
 
-spec fn field_of(name: filters.Name, azimuth: Azimuth, distance: Distance) -> filters.Value? {
+spec fn field_of(
+  name: filters.Name,
+  deed_id: Int,
+  azimuth: Azimuth,
+  distance: Distance,
+) -> filters.Value? {
+  if name.text == "deed_id" { return :int(try Int.of(deed_id)) }
   if name.text == "azimuth" { return :int(azimuth) }
   if name.text == "distance" { :int(distance) } else { none }
 }
 
-pub fn Criteria.filter(self) -> Filter {
-  claim every azimuth: Azimuth {
-    every distance: Distance {
-      passes(result, azimuth, distance) == some(@wants(azimuth, distance))
+// Returns a filter for the courses that meet the criteria, apart from any in `except_deed`.
+pub fn Criteria.filter(self, except_deed: Int? = none) -> Filter {
+  claim every deed_id: Int {
+    every azimuth: Azimuth {
+      every distance: Distance {
+        passes(result, deed_id, azimuth, distance)
+          == some(@wants(azimuth, distance) and except_deed != some(deed_id))
+      }
     }
   }
 
@@ -63,11 +73,16 @@ pub fn Criteria.filter(self) -> Filter {
     :either => :any_of([azimuth_in(@azimuths), azimuth_in(@azimuths.reversed())])
   }
 
-  :all_of([
+  var conditions: List<Filter> = [
     by_azimuth,
     filters.compare("distance", :at_least, :int(@lengths.min)),
     filters.compare("distance", :at_most, :int(@lengths.max)),
-  ])
+  ]
+  if except_deed is some(id) {
+    conditions.push(:none_of([filters.compare("deed_id", :equal, :int(id))]))
+  }
+
+  :all_of(conditions)
 }
 
 fn azimuth_in(range: bearings.Range) -> Filter {
@@ -80,5 +95,20 @@ fn azimuth_in(range: bearings.Range) -> Filter {
 
 // Returns whether a course that was found had to be read from its other end.
 pub fn Criteria.found_reversed(self, azimuth: Azimuth) -> Bool {
+  // Read from the end that the mark says, the course is in the range, in a direction that was asked
+  // for.
+  claim every distance: Distance {
+    if @wants(azimuth, distance) {
+      if result {
+        @azimuths.contains(bearings.opposite(azimuth)) and @direction is not :as_written
+      } else {
+        @azimuths.contains(azimuth) and @direction is not :reversed
+      }
+    }
+  }
+
+  // A course that matches both ways isn't marked.
+  claim if @direction is :either and @azimuths.contains(azimuth) { not result }
+
   @direction is :reversed or not @azimuths.contains(azimuth)
 }

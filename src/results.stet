@@ -65,9 +65,8 @@ fn courses_table() -> db_query.Table {
 }
 
 fn Lookup.query(self) -> db_query.Query {
-  var filter = @criteria.filter()
-  if @except_deed is some(id) {
-    filter = :all_of([filter, :none_of([filters.compare("deed_id", :equal, :int(id))])])
+  claim before db_query.build(_, filter, _, _, _) {
+    identical(filter, @criteria.filter(@except_deed))
   }
 
   // The table's key is named too, since db_query would order it in the last field's direction.
@@ -76,10 +75,22 @@ fn Lookup.query(self) -> db_query.Query {
     if not sort.any(key => key.path == [field]) { sort.push(filters.Sort { path: [field] }) }
   }
 
-  db_query.build("courses", filter, sort, _ => courses_table())
+  db_query.build("courses", @criteria.filter(@except_deed), sort, _ => courses_table())
 }
 
 pub fn Lookup.page(self, paging: Paging) -> Page<Hit> {
+  claim if succeeds {
+    any db_query.Query.page<Recorded>(_, _, _) returned found {
+      result.next == found.next and result.items.map(hit => hit.course.value) == found.items
+    }
+  }
+
+  claim if succeeds {
+    every hit in result.items {
+      hit.is_reversed == @criteria.found_reversed(hit.course.value.azimuth)
+    }
+  }
+
   found = @query().page<Recorded>(paging.page())
   hits = found.items.map(course => {
     Hit { course: format.Flat(course), is_reversed: @criteria.found_reversed(course.azimuth) }
@@ -116,6 +127,8 @@ pub fn Lookup.sheet(self, name: Str) -> http.Response {
 }
 
 fn Lookup.cells(self, course: Recorded) -> List<Text> {
+  claim result[6] == if @criteria.found_reversed(course.azimuth) { "yes" } else { "no" }
+
   [
     course.book,
     "{course.page}",
