@@ -13,6 +13,7 @@ import ./bearings { Azimuth }
 import ./calls
 import ./criteria { Criteria, Direction }
 import ./distances { Distance }
+import ./grammar
 import ./results { Hit, Lookup, Order, Paging }
 
 pub fn add_routes(edit router: http.Router<Text>) {
@@ -47,7 +48,25 @@ data Search is Json, Row {
   direction: Direction,
 }
 
+// A range whose start is greater than its end crosses north.
+spec fn Search.has_azimuth(self, azimuth: Int) -> Bool {
+  (is_after, is_before) = (azimuth >= @azimuth_from, azimuth <= @azimuth_to)
+  if @azimuth_from > @azimuth_to { is_after or is_before } else { is_after and is_before }
+}
+
 fn Search.criteria(self) -> Criteria {
+  claim every azimuth: Azimuth {
+    every distance: Distance {
+      result.wants(azimuth, distance)
+        == (@distance_min <= distance <= @distance_max
+          and ((@direction is not :reversed and @has_azimuth(azimuth))
+            or (@direction is not :as_written and @has_azimuth((azimuth + 648_000) % 1_296_000))))
+    }
+  }
+
+  claim result.direction == @direction
+  claim every azimuth: Azimuth { result.azimuths.contains(azimuth) == @has_azimuth(azimuth) }
+
   Criteria {
     azimuths: bearings.Range { start: @azimuth_from, end: @azimuth_to },
     lengths: distances.Range { min: @distance_min, max: @distance_max },
@@ -56,12 +75,30 @@ fn Search.criteria(self) -> Criteria {
 }
 
 fn BearingLimits.read(self) -> bearings.Range {
+  claim if grammar.direction_in(@from) is some(start) and grammar.direction_in(@to) is some(end) {
+    succeeds and result.start == start and result.end == end
+  } else {
+    fails
+  }
+
   start = calls.read_direction(@from) catch refusal { fail refusal.in_field("bearing.from") }
   end = calls.read_direction(@to) catch refusal { fail refusal.in_field("bearing.to") }
   bearings.Range { start, end }
 }
 
+spec fn limit_in(text: Text?, default: Int) -> Int? {
+  if text is some(given) { grammar.distance_in(given) } else { default }
+}
+
 fn DistanceLimits.read(self) -> distances.Range {
+  claim if limit_in(@min, 0) is some(least)
+      and limit_in(@max, distances.max_distance) is some(most)
+      and least <= most {
+    succeeds and result.min == least and result.max == most
+  } else {
+    fails
+  }
+
   var range = distances.Range { min: 0, max: distances.max_distance }
   if @min is some(text) {
     range.min = calls.read_distance(text) catch refusal { fail refusal.in_field("distance.min") }
@@ -78,14 +115,29 @@ fn DistanceLimits.read(self) -> distances.Range {
   range
 }
 
+fn NewSearch.criteria(self) -> Criteria {
+  claim succeeds
+    == (@distance.read() succeeds and (if @bearing is some(limits) { limits.read() succeeds }))
+  claim if succeeds {
+    result.lengths == @distance.read() and result.direction == @direction
+  }
+
+  claim if succeeds and @bearing is some(limits) { result.azimuths == limits.read() }
+  claim if succeeds and @bearing is none {
+    every azimuth: Azimuth { result.azimuths.contains(azimuth) }
+  }
+
+  azimuths = if @bearing is some(limits) { limits.read() } else { bearings.every_direction }
+  Criteria { azimuths, lengths: @distance.read(), direction: @direction }
+}
+
 fn add_search(caller: SignedIn<Text>, edit tx: Tx, new: NewSearch) -> Created<Search> {
-  azimuths = if new.bearing is some(limits) { limits.read() } else { bearings.every_direction }
-  lengths = new.distance.read()
+  Criteria { azimuths, lengths, direction } = new.criteria()
   Created(row.required(tx.execute_one<Search>("""
     insert into {access.own_searches(caller)}
       (name, azimuth_from, azimuth_to, distance_min, distance_max, direction)
     values
-      ({new.name}, {azimuths.start}, {azimuths.end}, {lengths.min}, {lengths.max}, {new.direction})
+      ({new.name}, {azimuths.start}, {azimuths.end}, {lengths.min}, {lengths.max}, {direction})
     returning *
     """)))
 }
@@ -103,10 +155,24 @@ fn remove_search(caller: SignedIn<Text>, edit tx: Tx, id: Id<Searches>) {
   tx.must_change("delete from {access.own_searches(caller)} where id = {id}")
 }
 
+fn lookup(caller: SignedIn<Text>, id: Id<Searches>, order: Order) -> Lookup {
+  claim if succeeds {
+    any db.find<Search>(_, _) returned some(search) { result.criteria == search.criteria() }
+  }
+
+  claim if succeeds { result.except_deed is none and result.order == order }
+
+  Lookup { criteria: show_search(caller, id).criteria(), order }
+}
+
 fn run_search(caller: SignedIn<Text>, id: Id<Searches>, order: Order, paging: Paging) -> Page<Hit> {
-  Lookup { criteria: show_search(caller, id).criteria(), order }.page(paging)
+  claim before Lookup.page(asked, _) { lookup(caller, id, order) returned asked }
+
+  lookup(caller, id, order).page(paging)
 }
 
 fn download(caller: SignedIn<Text>, id: Id<Searches>, order: Order) -> http.Response {
-  Lookup { criteria: show_search(caller, id).criteria(), order }.sheet("search-{id.value}.csv")
+  claim before Lookup.sheet(asked, _) { lookup(caller, id, order) returned asked }
+
+  lookup(caller, id, order).sheet("search-{id.value}.csv")
 }
