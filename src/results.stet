@@ -64,17 +64,31 @@ fn courses_table() -> db_query.Table {
   )
 }
 
-fn Lookup.query(self) -> db_query.Query {
-  claim before db_query.build(_, filter, _, _, _) {
-    identical(filter, @criteria.filter(@except_deed))
-  }
+// `sort`, and then `field` ascending, unless it's there already.
+spec fn then_by(sort: [filters.Sort], field: Str) -> [filters.Sort] {
+  if any key in sort { key.path == [field] } { return sort }
+  sort + [filters.Sort { path: [field], descending: false }]
+}
 
-  // The table's key is named too, since db_query would order it in the last field's direction.
-  var sort = filters.parse_sort(@order.sort)
+// The table's key is named too, since db_query would order it in the last field's direction.
+fn with_tie_breakers(asked: [filters.Sort]) -> List<filters.Sort> {
+  claim result == then_by(then_by(then_by(then_by(asked, "book"), "page"), "deed_id"), "number")
+
+  var sort = copy asked
   for field in ["book", "page", "deed_id", "number"] {
     if not sort.any(key => key.path == [field]) { sort.push(filters.Sort { path: [field] }) }
   }
 
+  sort
+}
+
+fn Lookup.query(self) -> db_query.Query {
+  claim before db_query.build(_, filter, sort, _, _) {
+    identical(filter, @criteria.filter(@except_deed))
+      and sort == with_tie_breakers(filters.parse_sort(@order.sort))
+  }
+
+  sort = with_tie_breakers(filters.parse_sort(@order.sort))
   db_query.build("courses", @criteria.filter(@except_deed), sort, _ => courses_table())
 }
 
