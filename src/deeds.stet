@@ -2,7 +2,7 @@
 import error
 import json { Json }
 import sql { Row }
-import server/db { Page, Tx }
+import server/db { Db, Page, Tx }
 import server/http { Created, MaybeStaff, SignedIn }
 import server/owned
 import server/row
@@ -13,6 +13,7 @@ import ./bearings { Azimuth }
 import ./books { Book }
 import ./calls
 import ./distances { Distance }
+import ./grammar
 
 pub fn add_read_routes(edit router: http.Router<Text>) {
   router.read("GET /deeds", list_deeds)
@@ -48,9 +49,23 @@ fn Heading.with_courses(self, take courses: List<Course>) -> Deed {
   Deed { id: @id, book: @book, page: @page, entered_by: @entered_by, courses }
 }
 
+spec fn Course.is_read_from(self, text: Str, at: Int) -> Bool {
+  @number == at + 1
+    and @call == text
+    and any cut: Size { grammar.means(text, cut, @azimuth, @distance) }
+}
+
 fn read_courses(texts: [CallText]) -> List<Course> {
+  claim succeeds == every text in texts { calls.read_call(text) succeeds }
+  claim if succeeds {
+    result.size == texts.size and every at, course in result { course.is_read_from(texts[at], at) }
+  }
+
   var courses = List<Course>()
   for at, text in texts {
+    invariant courses.size == at and every i, course in courses { course.is_read_from(texts[i], i) }
+    invariant every i in 0..at { calls.read_call(texts[i]) succeeds }
+
     call = calls.read_call(text) catch refusal { fail refusal.in_field("calls[{at}]") }
     courses.push(Course {
       number: at + 1,
@@ -64,6 +79,14 @@ fn read_courses(texts: [CallText]) -> List<Course> {
 }
 
 fn add_deed(caller: SignedIn<Text>, edit tx: Tx, new: NewDeed) -> Created<Deed> {
+  // Nothing is written until every call has been read, and success means that all were inserted.
+  claim before Db.write { read_courses(new.calls) returned _ }
+  claim before Tx.insert_all<access.Courses, sql.OneOwner, Course>(_, _, items, _) {
+    items == read_courses(new.calls)
+  }
+
+  claim if succeeds { Tx.insert_all returned _ and Tx.insert_all.calls.size == 1 }
+
   courses = read_courses(new.calls)
   heading = row.required(tx.execute_one<Heading>("""
     insert into {access.own_deeds(caller)} (book, book_key, page, entered_by)
