@@ -4,6 +4,7 @@
 import cores
 import settings
 import system
+import server/api_keys_sql
 import server/config
 import server/db { Db }
 import server/http
@@ -18,17 +19,47 @@ import ./deeds
 import ./script_keys
 import ./searches
 
+// Every route is added by one of the two functions below.
+claim never uses http.Router.adds except [add_session_routes, add_script_routes]
+claim never uses http.Router.with except [add_session_routes, add_script_routes]
+
+// These are the only writes of the app's own, so a deed is never edited.
+claim never uses Db.write except [
+  deeds.add_deed,
+  deeds.remove_deed,
+  searches.add_search,
+  searches.remove_search,
+]
+
 fn add_routes(edit router: http.Router<Text>) {
+  add_session_routes(edit router)
+  add_script_routes(edit router)
+}
+
+fn add_session_routes(edit router: http.Router<Text>) {
+  // None of these routes accepts a key.
+  claim before http.Router.with(_, options, _) { options.caller_kinds.is_empty() }
+
   accounts.add_routes(edit router)
   script_keys.add_routes(edit router)
   deeds.add_write_routes(edit router)
+  router.health("/healthz", () => true)
+}
+
+fn add_script_routes(edit router: http.Router<Text>) {
+  // A key can save and remove searches, and change nothing else.
+  claim before http.Router.adds(_, route, _) {
+    not route.writes or route.text == "POST /searches" or route.text == "DELETE /searches/:id"
+  }
+
+  claim never uses Db.write except [searches.add_search, searches.remove_search]
+  claim never uses api_keys_sql.add
+
   router.with(access.accepts_keys, group => {
     deeds.add_read_routes(edit group)
     searches.add_routes(edit group)
     adjoiners.add_routes(edit group)
   })
-
-  router.health("/healthz", () => true)
 }
 
 fn main() {

@@ -502,6 +502,33 @@ test "a key ends when it's revoked, or its abstractor is disabled or has a new p
   })
 }
 
+test "a key that has ended doesn't come back with its abstractor" {
+  with_server(() => {
+    (ann, admin) = (add_abstractor("ann"), logged_in("admin"))
+    key = add_key(ann, "ann's password")
+    for action in ["disable", "enable"] {
+      expect admin.post("/abstractors/{key.text_at("creator")}/{action}", "").status() == 204
+    }
+
+    expect script_with(key).get("/searches").status() == 401
+  })
+}
+
+test "a revoked key can't repeat a request, even after a restart, and other keys still work" {
+  with_server(() => {
+    ann = add_abstractor("ann")
+    (key, spare) = (add_key(ann, "ann's password"), add_key(ann, "ann's password"))
+    script = script_with(key).with_header("idempotency-key", "k")
+    expect script.post("/searches", north_lines).status() == 201
+    expect ann.delete("/keys/{key.text_at("id")}").status() == 204
+    expect script.post("/searches", north_lines).status() == 401
+    kill()
+    start([])
+    expect script.post("/searches", north_lines).status() == 401
+    expect script_with(spare).get("/searches").int_at("items.size") == 1
+  })
+}
+
 // ## Every route
 
 fn set_up_abstractor(name: Str) -> Customer {
@@ -513,8 +540,15 @@ fn set_up_abstractor(name: Str) -> Customer {
     _ = abstractor.get("{path}/courses?sort=page")
   }
 
+  script = script_with(add_key(abstractor, "{name}'s password"))
   Customer {
-    people: [abstractor, script_with(add_key(abstractor, "{name}'s password"))],
+    people: [abstractor, script],
+    refused: [(script, "POST PUT PATCH DELETE /* except /login /searches/*")],
+    never_changes: [
+      ([script], "select * from deed"),
+      ([script], "select * from course"),
+      ([script], "select id from st_key"),
+    ],
     staff: [logged_in("admin")],
     staff_only: ["/abstractors/*"],
   }
@@ -523,10 +557,15 @@ fn set_up_abstractor(name: Str) -> Customer {
 // This finds each route by itself, including any that's added later.
 test "each route keeps abstractors' searches and keys apart" {
   set_time_limit(10m)
-  access_test.run(with_server, set_up_abstractor, [
-    :shared("/deeds/*"),
-    // A search is its owner's, but its results come from everyone's deeds.
-    :shared_reply("GET /searches/:id/courses"),
-    :shared_reply("GET /searches/:id/courses.csv"),
-  ])
+  access_test.run(
+    with_server,
+    set_up_abstractor,
+    [
+      :shared("/deeds/*"),
+      // A search is its owner's, but its results come from everyone's deeds.
+      :shared_reply("GET /searches/:id/courses"),
+      :shared_reply("GET /searches/:id/courses.csv"),
+    ],
+    read_rows: test_db.rows,
+  )
 }
