@@ -9,13 +9,14 @@ None.
 3. A search finds every course in its ranges and no other, even if it crosses north.
 4. A deed that calls my line from the other end is found.
 5. A deed is stored with all of its courses, or not at all.
-6. Nobody else sees my searches, and only I or an admin can remove a deed that I entered.
+6. Nobody else sees my searches or can tell that I've saved one, and only I or an admin can remove a deed that I entered.
 7. A script's key can't change a deed or make another key, and stops working when it's revoked.
 8. Whatever the sort, results that tie are in ascending order of book, page, entry and course.
 9. Pages of any size and the sheet give the same courses in the same order, each once.
 
 ## Other rules
 - The service is for one office, whose deeds are shared and whose searches are private.
+- A search's id is a random number of up to 15 digits. Searches are listed in the order that they were saved.
 - Several deeds may share a book and page. So a deed that's entered twice is stored twice, and adjoins itself.
 - A quadrant's angle is at most 90°. Degrees, minutes and seconds are whole, since 45.30 could mean 45°18' or 45°30'.
 - Punctuation that could be a decimal point with a stray space is refused. That's a period before a number, unless it ends a word, and a comma between two numbers. So `45. 30`, `45, 30` and `E . 5 chains` are refused, and `E. 5 chains` is 5 chains.

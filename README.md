@@ -26,10 +26,10 @@ api() { curl -s -w '\n' -H "Authorization: Bearer $TOKEN" "$@"; }
 
 api $URL/deeds --json '{"book": "112", "page": 40, "calls": ["N 2 E 5 chains", "S 88 E 120.50 feet"]}'
 api $URL/deeds --json '{"book": "98", "page": 7, "calls": ["S 2 W 330 feet", "N 4 W 19 rods"]}'
-api $URL/searches --json '{"name": "North lines", "bearing": {"from": "355°", "to": "5°"},
-  "distance": {"min": "300 feet", "max": "330 feet"}}'
-api "$URL/searches/1/courses?sort=-distance&limit=50"
-api $URL/searches/1/courses.csv
+SEARCH=$(api $URL/searches --json '{"name": "North lines", "bearing": {"from": "355°", "to": "5°"},
+  "distance": {"min": "300 feet", "max": "330 feet"}}' | sed 's/.*"id":\([0-9]*\).*/\1/')
+api "$URL/searches/$SEARCH/courses?sort=-distance&limit=50"
+api $URL/searches/$SEARCH/courses.csv
 api "$URL/deeds/1/courses/1/adjoiners?bearing_within=0-30&distance_within=1ft"
 api $URL/keys --json '{"label": "nightly script", "password": "metes and bounds"}'
 ```

@@ -59,5 +59,18 @@ pub Migrations is db.Schema {
         """,
     ),
     api_keys_sql.create_table,
+    // Ids from a sequence showed how many searches others had saved. A new one is 48 random bits,
+    // which any reader of JSON keeps exactly. Older searches tie on `saved_at`, and keep their ids.
+    db.step(
+      "randomize_search_ids",
+      """
+        alter table search
+          alter column id set default ('x' || right(gen_random_uuid()::text, 12))::bit(48)::bigint,
+          add column saved_at timestamptz not null default now();
+        drop sequence search_id_seq;
+        drop index search_by_owner;
+        create index search_by_owner on search (owner_id, saved_at, id)
+        """,
+    ).ignorable(),
   ]
 }

@@ -2,20 +2,32 @@
 import csv
 import json
 import keys { FakeKeys }
+import sql
 import tasks
 import server/access_test { Customer }
 import server/db { Schema }
 import server/scenarios { Reply, TestClient, anonymous, as_user, becomes_true, kill, start }
 import server/test_db
+import server/two_worlds
 
 with scenarios
 
 // The test database accepts any client, so its password is empty.
 with Keys, KeyChecks = FakeKeys.with_keys([("DATABASE_URL", "".bytes)])
 
+const first_admin: [Str] = ["ADMIN_NAME=admin", "ADMIN_PASSWORD=admin's password"]
+
 fn with_server(scene: fn()) {
-  settings: [Str] = ["ADMIN_NAME=admin", "ADMIN_PASSWORD=admin's password"]
-  test_db.run(main, database.Migrations.steps, settings: settings, scene)
+  test_db.run(main, database.Migrations.steps, settings: first_admin, scene)
+}
+
+// Sends a statement straight to the database, as a faulty route or another program might.
+fn is_committed(statement: sql.Statement) -> Bool {
+  with db.Pool = db.new_pool(), Db = test_db.of_scene() {
+    _ = db.transaction(tx => tx.execute(statement)) catch _ { return false }
+  }
+
+  true
 }
 
 fn log_in(name: Str, password: Str) -> Reply {
@@ -219,6 +231,43 @@ test "only its owner sees or removes a search" {
   })
 }
 
+test "searches are listed as they were saved, and those from before random ids keep theirs" {
+  inserts: [Sql] = [
+    """
+      insert into st_member (id, name, login_name, stamp) values ('old', 'old', 'old', '');
+      insert into search (owner_id, name, azimuth_from, azimuth_to, distance_min, distance_max, direction)
+      select 'old', n::text, 0, 0, 0, 0, 'either' from generate_series(1, 3) n
+      """,
+  ]
+  test_db.run(main, database.Migrations.steps[..8], settings: first_admin, inserts: inserts, () => {
+    admin = logged_in("admin")
+    expect is_committed("update search set owner_id = (select id from st_member where role = 1)")
+    for name in 4..=9 {
+      _ = save(admin, json.object().text("name", "{name}").finish())
+    }
+
+    expect all_of(admin, "/searches?limit=2", "name").join("") == "123456789"
+    expect all_of(admin, "/searches", "id")[..3] == ["1", "2", "3"]
+  })
+}
+
+test "nobody else can tell that a search was saved, even from the ids and pages of their own" {
+  set_time_limit(5m)
+  two_worlds.run(with_server, worlds => {
+    (ann, bo, admin) = (add_abstractor("ann"), add_abstractor("bo"), logged_in("admin"))
+    script = script_with(add_key(bo, "bo's password"))
+    _ = enter(bo, "1", 1, ["N 310 feet"])
+    _ = save(bo, `{"name":"before"}`)
+    _ = worlds.secretly(
+      owner: ann,
+      outsiders: [bo, script, admin, anonymous()],
+      () => ann.post("/searches", north_lines),
+    )
+    for _ in 0..2 { _ = save(bo, `{"name":"after"}`) }
+    worlds.also_get(["/searches?limit=2"])
+  })
+}
+
 // ## Running a search
 
 // Returns one field of every result, following each page's `next`.
@@ -366,7 +415,9 @@ test "a search downloads as a sheet, in the order that's asked for" {
       `112|40|3|S 2 W 5 chains|182°00'00"|330.00|yes|1`,
       `112|40|1|N 4°30'15" W, 300.5 feet|355°29'45"|300.50|no|1`,
     ]
-    expect ann.get(path).header("content-disposition").contains("search-1.csv")
+    expect ann.get(path)
+      .header("content-disposition")
+      .contains("search-{path.split('/').get(2) else ""}.csv")
     expect bo.get(path).status() == 404
   })
 }

@@ -38,7 +38,8 @@ data NewSearch is Json {
   direction: Direction = :as_written,
 }
 
-data Search is Json, Row {
+// `saved_at` is only read to page by.
+data Search is Row {
   id: Id<Searches>,
   name: Text,
   azimuth_from: Azimuth,
@@ -46,7 +47,11 @@ data Search is Json, Row {
   distance_min: Distance,
   distance_max: Distance,
   direction: Direction,
+  saved_at: Moment = Moment.epoch(),
 }
+
+Search is Json { skip saved_at }
+Search is row_ids.Searchable { skip saved_at }
 
 // A range whose start is greater than its end crosses north.
 spec fn Search.has_azimuth(self, azimuth: Int) -> Bool {
@@ -143,7 +148,7 @@ fn add_search(caller: SignedIn<Text>, edit tx: Tx, new: NewSearch) -> Created<Se
 }
 
 fn list_searches(caller: SignedIn<Text>, paging: owned.Wanted<100>) -> Page<Search> {
-  db.page<Search>(access.own_searches(caller), "id", paging.page())
+  db.page<Search>(access.own_searches(caller), "saved_at, id", paging.page())
 }
 
 // Someone else's search gets 404, as if it didn't exist.
