@@ -58,6 +58,10 @@ pub fn own_courses(caller: SignedIn<Text>, deed_id: row_ids.Id<Deeds>) -> sql.Wr
 
 // An admin may remove anyone's deed.
 pub fn removable_deeds(user: MaybeStaff<Text>) -> sql.Writable<Deeds, sql.Everyone> {
+  claim if user.staff is none {
+    any own_deeds(caller) returned rows { caller.id == user.caller.id and identical(result, rows) }
+  }
+
   if user.staff is none { own_deeds(user.caller) } else { Deeds.rows() }
 }
 
@@ -77,5 +81,11 @@ pub Searches is row_ids.Table {
 }
 
 pub fn own_searches(caller: SignedIn<Text>) -> sql.Writable<Searches> {
+  claim before tables.OfMember.writable(owner, _) {
+    any SignedIn<Text>.owner(asking) returned own {
+      asking.id == caller.id and identical(owner, own)
+    }
+  }
+
   Searches.writable(caller.owner())
 }

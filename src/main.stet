@@ -11,6 +11,7 @@ import server/http
 import server/members
 import server/session { Sessions }
 import server/session_sql
+import server/tables
 import ./access
 import ./accounts
 import ./adjoiners
@@ -30,6 +31,20 @@ claim never uses Db.write except [
   searches.add_search,
   searches.remove_search,
 ]
+
+// Of these, only `removable_deeds` can change someone else's deed.
+claim never uses tables.Shared.rows except [
+  access.deeds,
+  access.courses,
+  access.own_deeds,
+  access.removable_deeds,
+]
+
+// Searches are only reached as the caller's own.
+claim never uses tables.OfMember.writable except [access.own_searches]
+claim never uses tables.OfMember.readable
+claim never uses tables.OfMember.as_parents
+claim never uses tables.OfMember.whole except [access.Searches.column]
 
 fn add_routes(edit router: http.Router<Text>) {
   add_session_routes(edit router)
