@@ -86,6 +86,8 @@ fn add_deed(caller: SignedIn<Text>, edit tx: Tx, new: NewDeed) -> Created<Deed> 
   }
 
   claim if succeeds { Tx.insert_all returned _ and Tx.insert_all.calls.size == 1 }
+  claim never uses Db.write except [Tx.execute_one, Tx.insert_all]
+  claim Tx.execute_one.calls.size <= 1
 
   courses = read_courses(new.calls)
   heading = row.required(tx.execute_one<Heading>("""

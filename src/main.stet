@@ -24,13 +24,17 @@ import ./searches
 claim never uses http.Router.adds except [add_session_routes, add_script_routes]
 claim never uses http.Router.with except [add_session_routes, add_script_routes]
 
-// These are the only writes of the app's own, so a deed is never edited.
+// These are the app's only writes, apart from what the library does for accounts and keys.
 claim never uses Db.write except [
   deeds.add_deed,
   deeds.remove_deed,
   searches.add_search,
   searches.remove_search,
 ]
+
+// Courses are only written with their deed. The database removes them with it.
+claim never uses tables.OfParent.under except [access.courses, access.own_courses]
+claim never uses access.own_courses except [deeds.add_deed]
 
 // Of these, only `removable_deeds` can change someone else's deed.
 claim never uses tables.Shared.rows except [

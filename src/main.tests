@@ -178,6 +178,36 @@ test "a deed is stored whole and once, whatever fails before its retry" {
   })
 }
 
+test "a deed whose last course the database refuses leaves nothing behind" {
+  with_server(() => {
+    ann = add_abstractor("ann")
+    expect is_committed("alter table course add check (number < 3)")
+    expect enter(ann, "1", 1, ["N 1 foot", "E 2 feet", "S 3 feet"]).status() == 400
+    expect count_rows() == [["0", "0"]]
+  })
+}
+
+test "a deed is removed whole or not at all, whatever fails" {
+  set_time_limit(5m)
+  with_server(() => {
+    ann = add_abstractor("ann")
+    _ = enter(ann, "1", 1, ["N 1 foot", "E 2 feet"])
+    removal = simulate(() => ann.delete("/deeds/1"))
+    expect count_rows() == [["0", "0"]]
+      or (count_rows() == [["1", "2"]] and removal.end is not :status(204))
+  })
+}
+
+test "the database refuses a course that's out of range or has no deed" {
+  with_server(() => {
+    _ = enter(logged_in("admin"), "1", 1, ["N 1 foot"])
+    expect not is_committed("update course set azimuth = {each(-1, 1_296_000)}")
+    expect not is_committed("update course set distance = -1")
+    expect not is_committed("update course set deed_id = 2")
+    expect is_committed("update course set azimuth = 1295999")
+  })
+}
+
 // ## Saved searches
 
 const north_lines: Text = `{"name":"North lines","bearing":{"from":"355°","to":"N 5 E"},`
