@@ -1,6 +1,7 @@
 #!/usr/bin/env python3
 # Compares the built server's searches, pages, sheets and adjoiners with a plain model of SPEC.md.
 import itertools
+import math
 import random
 
 from service import call, running
@@ -8,6 +9,7 @@ from service import call, running
 DEGREE = 3600
 TURN = 360 * DEGREE
 rng = random.Random(1)
+spellings = {}  # How each deed's book was written.
 
 # These are few and close together, so that many courses tie or sit on a range's end.
 ANGLES = [0, 1, 59, 5 * DEGREE, 5 * DEGREE + 1, 163815, 90 * DEGREE - 1, 90 * DEGREE]
@@ -20,6 +22,9 @@ DISTANCES = {
     "500 links": 33000,
     "1,320 ft": 132000,
 }
+
+# Each book's spellings, in the order that the books sort in.
+BOOKS = [["2", "002"], ["9", " 9 "], ["10"], ["10a", "10A"], ["DB 9", "db  09"], ["DB 10"]]
 SORT_FIELDS = ["book", "page", "deed_id", "number", "call", "azimuth", "distance"]
 
 
@@ -34,13 +39,15 @@ def random_bearing():
 
 
 def enter_deed(token):
-    book, page, courses = rng.choice([2, 9, 10]), rng.randint(1, 4), []
+    book, page, courses = rng.randrange(len(BOOKS)), rng.randint(1, 2), []
+    spelling = rng.choice(BOOKS[book])
     for number in range(1, 11):
         (bearing, azimuth), distance = random_bearing(), rng.choice(list(DISTANCES))
         courses.append({"book": book, "page": page, "number": number, "azimuth": azimuth,
                         "distance": DISTANCES[distance], "call": f"{bearing} {distance}"})
-    body = {"book": str(book), "page": page, "calls": [course["call"] for course in courses]}
+    body = {"book": spelling, "page": page, "calls": [course["call"] for course in courses]}
     deed_id = call(token, "POST", "/deeds", body, 201)["id"]
+    spellings[deed_id] = spelling
     return [{**course, "deed_id": deed_id} for course in courses]
 
 
@@ -56,11 +63,25 @@ def random_sort():
     return ",".join(rng.choice(["", "-"]) + field for field in fields)
 
 
+def sheet_row(item):
+    book, azimuth, distance = item["book"], item["azimuth"], item["distance"]
+    return [
+        "'" + book if book in ["002", " 9 "] else book,  # A spreadsheet would make these 2 and 9.
+        str(item["page"]),
+        str(item["number"]),
+        item["call"],
+        f"{azimuth // DEGREE}°{azimuth // 60 % 60:02}'{azimuth % 60:02}\"",
+        f"{distance // 100}.{distance % 100:02}",
+        "yes" if item["is_reversed"] else "no",
+        str(item["deed_id"]),
+    ]
+
+
 def compare(token, path, query, sort, found):
     """Checks the pages and the sheet at `path`. Each of `found` is a course and if it's reversed."""
     for key in reversed([*filter(None, sort.split(",")), "book", "page", "deed_id", "number"]):
         found.sort(key=lambda pair: pair[0][key.lstrip("-")], reverse=key.startswith("-"))
-    expected = [{**course, "book": str(course["book"]), "is_reversed": is_reversed}
+    expected = [{**course, "book": spellings[course["deed_id"]], "is_reversed": is_reversed}
                 for course, is_reversed in found]
 
     items, after = [], ""
@@ -70,9 +91,7 @@ def compare(token, path, query, sort, found):
     assert items == expected, (path, query, sort)
 
     rows = call(token, "GET", f"{path}.csv?{query}sort={sort}")
-    assert [(int(row[7]), int(row[2]), row[3], row[6] == "yes") for row in rows] == [
-        (item["deed_id"], item["number"], item["call"], item["is_reversed"]) for item in expected
-    ], (path, query, sort)
+    assert rows == [sheet_row(item) for item in expected], (path, query, sort)
 
 
 def check_search(token, courses):
@@ -81,11 +100,20 @@ def check_search(token, courses):
     direction = rng.choice(["as_written", "reversed", "either"])
     search = {"name": "A search", "bearing": {"from": start_text, "to": written(end)},
               "distance": {"min": least, "max": most}, "direction": direction}
+    low, high = DISTANCES[least], DISTANCES[most]
+    left_out = rng.choice([None, None, None, "bearing", "min", "max"])
+    if left_out == "bearing":
+        del search["bearing"]
+        start, end = 0, TURN - 1
+    elif left_out:
+        del search["distance"][left_out]
+        low, high = (0, high) if left_out == "min" else (low, math.inf)
+
     found = []
     for course in courses:
         forward = direction != "reversed" and contains(start, end, course["azimuth"])
         backward = direction != "as_written" and contains(start, end, (course["azimuth"] + TURN // 2) % TURN)
-        if (forward or backward) and DISTANCES[least] <= course["distance"] <= DISTANCES[most]:
+        if (forward or backward) and low <= course["distance"] <= high:
             found.append((course, not forward))
     search_id = call(token, "POST", "/searches", search, 201)["id"]
     compare(token, f"/searches/{search_id}/courses", "", random_sort(), found)
@@ -117,6 +145,7 @@ with running() as session:
     all_courses = [course for _ in range(40) for course in enter_deed(session)]
     key = call(session, "POST", "/keys", {"label": "model", "password": "metes and bounds"}, 201)["key"]
     check_sorts(key, all_courses)
-    for _ in range(100):
+    for _ in range(200):
         check_search(key, all_courses)
+    for _ in range(100):
         check_adjoiners(key, all_courses)
