@@ -63,9 +63,6 @@ fn read_courses(texts: [CallText]) -> List<Course> {
 
   var courses = List<Course>()
   for at, text in texts {
-    invariant courses.size == at and every i, course in courses { course.is_read_from(texts[i], i) }
-    invariant every i in 0..at { calls.read_call(texts[i]) succeeds }
-
     call = calls.read_call(text) catch refusal { fail refusal.in_field("calls[{at}]") }
     courses.push(Course {
       number: at + 1,

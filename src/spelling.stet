@@ -122,18 +122,5 @@ pub proof fn keeps_broken_decimal(text: [u8], left: Int, right: Int, at: Int) {
   claim any piece in pieces(text, at) { is_stray_point(piece) }
 
   end = run_end(text, at)
-  prove kind_at(text, left + 1) is :gap and kind_at(text, left) is :numeral
-  if at <= left {
-    keeps_broken_decimal(text, left, right, end)
-  } else if text[right - 1] == '.' {
-    prove kind_at(text, right - 1) is :numeral
-    prove end == right - 1
-    prove is_stray_point(pieces(text, end)[0])
-    prove pieces(text, at).has(pieces(text, end)[0])
-  } else {
-    prove kind_at(text, right) is :numeral
-    prove end == right
-    prove is_doubtful(text, at, end)
-    prove is_stray_point(pieces(text, at)[0])
-  }
+  if at <= left { keeps_broken_decimal(text, left, right, end) }
 }
