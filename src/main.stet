@@ -72,6 +72,8 @@ fn add_script_routes(edit router: http.Router<Text>) {
   }
 
   claim never uses Db.write except [searches.add_search, searches.remove_search]
+  claim never uses access.own_deeds
+  claim never uses access.removable_deeds
   claim never uses api_keys_sql.add
 
   router.with(access.accepts_keys, group => {
