@@ -61,17 +61,33 @@ Send a session's token or a script's key as a bearer token. In replies, azimuths
 - **To retry a deed or a search safely,** send the same `idempotency-key` header again.
 
 ## What's proved, and what's tested
-Proved for every input:
-- Each quadrant's angle becomes the spec's azimuth, below 1,296,000, and due north is 0 on either side.
-- A bearing with both of its letters swapped has the opposite azimuth.
-- Amounts of chains, rods, feet and links add up to their exact length. The sum is refused only if it isn't whole hundredths of a foot, or is over 100,000,000 feet.
-- The filter that's built from a search's ranges passes just the courses that are in them, across north too, and in the direction that's asked for.
-- The ranges for adjoiners have just the courses that are within the tolerances of the line, from either end.
+The numbers are those of the rules in NOTES.md. A proof sees which functions are called, and with what. It doesn't see what a SQL statement does, and it trusts Stet's libraries.
 
-Only tested:
-- Reading the text of a call or a range, saving a search's ranges, and marking a result as reversed.
-- That the database's answers, sort orders, pages and sheets agree with the filter. test/model.py compares them, and the order of ties, with a plain model.
-- That a deed is saved whole and once, despite crashes and lost replies.
-- Who may see or change what, and when a key stops working.
+**Reading calls (1, 2)**
+- Proved for every text: a call, a range's end or a tolerance is accepted just if it fits the grammar in src/spelling.stet and src/grammar.stet, and is then read as what that says it means. No text has two meanings, and none makes a reader panic.
+- Proved: each quadrant's angle becomes the spec's azimuth, below 1,296,000, and due north is 0 on either side. Chains, rods, feet and links add up exactly, and nothing is rounded.
+- Proved: no digit or letter is dropped when a text is split into words, and a text with a broken decimal such as `45. 30` is refused.
+- Only tested: that the grammar has the spellings that deeds use, and which reason a refusal gives.
+- Checked at run time: the database refuses an azimuth that's out of range, or a negative distance.
 
-The database also refuses an azimuth that's out of range.
+**Searches and adjoiners (3, 4)**
+- Proved: a new search has the ranges that its texts mean. A saved one's filter passes just the courses in its row's ranges, across north too, in the direction that's asked for.
+- Proved: the filter for adjoiners passes just the courses of other deeds that are within the tolerances of the line, from either end. A bearing with both of its letters swapped has the opposite azimuth.
+- Proved: that filter is the one that the query is built from. On a page and in a sheet's row, a course that passes it is marked as reversed just if it didn't match as written.
+- Only tested: the SQL that saves a search and fetches a search or a line, that the database's answers agree with the filter, and the rest of a sheet. test/model.py compares them with a plain model.
+
+**Whole deeds (5)**
+- Proved: nothing of a deed is written until all of its calls have been read. Entering it succeeds only after an insert of one course for each call, in order, with what that call means. No other route writes courses.
+- Only tested: that the deed and its courses are committed together and once, and removed together, despite crashes and lost replies. Nothing stops another program from changing the tables.
+
+**Privacy (6)**
+- Proved: every statement on searches gets its rows from the library's rule for the caller's own. Someone who isn't an admin gets deeds to change only from the rule for those that they entered.
+- Only tested: that those rules pick the right rows, that sign-in finds the right person, and that another abstractor, an admin or a stranger gets the same replies whether or not a search was saved. Timing isn't compared.
+
+**Keys (7)**
+- Proved: of the routes that are opened to keys, only saving and removing a search write. None of them can change a deed or make a key.
+- Only tested: that the library turns a key away from the other routes, and that a key stops working.
+
+**Order and pages (8, 9)**
+- Proved: the query's sort is the one that was asked for, and then book, page, entry and course, ascending. A page has just the courses that the query returned, in its order.
+- Only tested: how books compare, and that the database's order, pages and sheets agree with test/model.py.
