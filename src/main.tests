@@ -462,6 +462,20 @@ test "adjoiners download as a sheet, where a book's name can't run as a formula"
   })
 }
 
+// Enters a deed in each book, and returns how a sheet of them writes those books.
+fn books_in_sheet(books: [Text]) -> List<Text> {
+  admin = logged_in("admin")
+  for book in books { expect enter(admin, book, 1, ["N 1 foot"]).status() == 201 }
+  sheet = admin.get("{save(admin, `{"name":"all"}`)}/courses.csv?sort=deed_id")
+  csv.rows(sheet.body, ',')[1..].map(cells => copy cells[0])
+}
+
+test "a spreadsheet can't take book MAR12 for a date, or book 12 A for midnight" {
+  with_server(() => {
+    expect books_in_sheet(["MAR12", "12 A"]) == ["'MAR12", "'12 A"]
+  })
+}
+
 // ## The order of ties
 
 // A and B share a page, and C is in an earlier book. Their ids are 1, 2 and 3.
