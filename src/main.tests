@@ -476,6 +476,26 @@ test "a spreadsheet can't take book MAR12 for a date, or book 12 A for midnight"
   })
 }
 
+test "a sheet marks each book that's spelled like a date or a time" {
+  months = "January February March April May June July August September October November December"
+  var books: List<Text> = ["Sept 2", "5 Mar 9 am", "9:30 p", "9\u{a0}A"]
+  for month in months.words() {
+    for name in [month, month[..3].upper_ascii()] {
+      books.extend(["{name}12", "{name} 5", "2-{name}", "{name}. 1999", "5 {name} 1999"])
+    }
+  }
+
+  for half in [" A", " p", " AM", "am", " Pm", "PM"] { books.extend(["9{half}", "12{half}"]) }
+  with_server(() => { expect books_in_sheet(books) == books.map(book => "'{book}") })
+}
+
+test "a sheet leaves an ordinary book as it is, and marks no book twice" {
+  plain: List<Text> = ["112", "DB 12", "12A", "12-A", "12 B", "A 12", "MA 3", "Marriage 4", "MAY"]
+  with_server(() => {
+    expect books_in_sheet(plain + ["007", "3-4", "=MAR12"]) == plain + ["'007", "'3-4", "'=MAR12"]
+  })
+}
+
 // ## The order of ties
 
 // A and B share a page, and C is in an earlier book. Their ids are 1, 2 and 3.
