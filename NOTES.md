@@ -33,6 +33,6 @@ None.
 - Deeds and searches aren't edited. To correct one, remove it and enter it again.
 - A book has up to 40 characters, a call or a search's name 200, and a deed 1 to 2,000 calls. A page has up to 500 results, or 100 items of another list.
 - A sheet shows the courses as they were at one moment. One of over 100,000 is refused with 422, and never cut short.
-- A sheet has an apostrophe before any cell that a spreadsheet would run, or any book that it would change.
+- A sheet has an apostrophe before any cell that a spreadsheet would run, or any book that it would change, such as `007`, `3-4`, `MAR12` or `12 A`. Only English months count, and `112`, `12A` and `DB 12` are left as they are.
 - A key is shown once. It ends when its abstractor changes their password or is disabled, and gets 401 from a route that needs a session.
 - There's no password reset. A disabled abstractor's deeds stay.

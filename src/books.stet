@@ -1,4 +1,5 @@
 // The names of deed books, such as 112 or DB 12-A.
+import unicode
 
 pub type Book = Text
   where not it.is_blank() and it.char_count() <= 40, "must have 1 to 40 characters"
@@ -23,6 +24,26 @@ pub fn key_of(book: Str) -> Text {
 
 fn with_length(digits: Str) -> Text {
   if digits.is_empty() { "" } else { "{digits.size.zero_pad(2)}{digits}" }
+}
+
+const months: Str =
+  "january february march april may june july august september october november december"
+
+// Returns whether a spreadsheet could take a book for a date or a time because of the words in it,
+// as it would MAR12, 2-Jan or 12 A.
+pub fn is_spelled_like_date(book: Str) -> Bool {
+  var name = unicode.words(book.lower_ascii()).join(" ")
+  if name.ends_with(" a") or name.ends_with(" p") { name.push('m') }
+  words = unicode
+    .split_where(name, char => not unicode.is_letter(char))
+    .filter(word => not word.is_empty())
+  name.bytes.any(byte => byte.is_digit())
+    and not words.is_empty()
+    and words.all(word => word is "am" | "pm" or is_month(word))
+}
+
+fn is_month(word: Str) -> Bool {
+  word.size >= 3 and months.words().any(month => month.starts_with(word))
 }
 
 expect ["0", "9", "10", "12", "12A", "100", "DB 2", "DB 11"].map(book => key_of(book)).is_sorted()

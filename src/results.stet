@@ -122,7 +122,7 @@ pub const sheet_limits: http.Options = http.Options { time_limit: 60s, cpu: 2s }
 
 // Returns a download of every result, as they all were at one moment.
 pub fn Lookup.sheet(self, name: Str) -> http.Response {
-  var sheet = csv.Writer.for_people(',', [:words]), count = 0
+  var sheet = csv.Writer.for_people(','), count = 0
   sheet.write_row(["Book", "Page", "Course", "Call", "Azimuth", "Feet", "Reversed", "Deed"])
   db.each_batch(@query().select<Recorded>(), courses => {
     count += courses.size
@@ -134,7 +134,9 @@ pub fn Lookup.sheet(self, name: Str) -> http.Response {
       )
     }
 
-    for course in courses { sheet.write_row(@cells(course)) }
+    for course in courses {
+      sheet.write_row_with_nulls(@cells(course), nulls: [], kinds: [format_of_book(course.book)])
+    }
   })
 
   sheets.download(name, sheet)
@@ -153,4 +155,9 @@ fn Lookup.cells(self, course: Recorded) -> List<Text> {
     if @criteria.found_reversed(course.azimuth) { "yes" } else { "no" },
     "{course.deed_id}",
   ]
+}
+
+// :words would let a book such as MAR12 become a date, and :codes would put a ' before every 112.
+fn format_of_book(book: Str) -> csv.ColumnFormat {
+  if books.is_spelled_like_date(book) { :codes } else { :words }
 }
