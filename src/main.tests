@@ -154,6 +154,18 @@ test "deeds are listed in the order of their books, and found by book and page" 
   })
 }
 
+test "a deed whose book was pasted with a no-break space is found, and listed with its book" {
+  with_server(() => {
+    ann = add_abstractor("ann")
+    for book in ["DB 13", "DB\u{a0}12", "DB 12\u{a0}", "DB 12"] {
+      _ = enter(ann, book, 1, ["N 1 foot"])
+    }
+
+    expect all_of(ann, "/deeds?book=DB+12&page=1", "id") == ["2", "3", "4"]
+    expect all_of(ann, "/deeds", "id") == ["2", "3", "4", "1"]
+  })
+}
+
 test "only whoever entered a deed, or an admin, removes it" {
   with_server(() => {
     (ann, bo) = (add_abstractor("ann"), add_abstractor("bo"))
