@@ -53,3 +53,11 @@ expect key_of("1 2") != key_of("12")
 test "numbered books sort by their numbers" (a: u32, b: u32) {
   expect (key_of("{a}") < key_of("{b}")) == (a < b)
 }
+
+test "no kind of space changes a book, wherever it has one" (first: Book, second: Book) {
+  for code in 0..=0x3000 {
+    if Char.of(code) is some(space) and space.is_space() {
+      expect key_of("{space}{first}{space}{second} {space}") == key_of("{first} {second}")
+    }
+  }
+}
