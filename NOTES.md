@@ -29,7 +29,7 @@ None.
 - Adjoiners match exactly unless tolerances are given, and never include the course's own deed.
 - With `either`, a course that matches both ways is listed once, and not as reversed.
 - Sorting by azimuth goes by the stored number, so 5° comes before 355° even in a search across north.
-- Books are found and sorted without regard to the case of A to Z, extra spaces or leading zeros, and book 9 comes before book 10. A page is a whole number from 1.
+- Books are found and sorted without regard to the case of A to Z, extra spaces or leading zeros, and book 9 comes before book 10. A no-break space, or any other of Unicode's, counts as a space. A page is a whole number from 1.
 - Deeds and searches aren't edited. To correct one, remove it and enter it again.
 - A book has up to 40 characters, a call or a search's name 200, and a deed 1 to 2,000 calls. A page has up to 500 results, or 100 items of another list.
 - A sheet shows the courses as they were at one moment. One of over 100,000 is refused with 422, and never cut short.

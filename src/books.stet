@@ -5,10 +5,11 @@ pub type Book = Text
   where not it.is_blank() and it.char_count() <= 40, "must have 1 to 40 characters"
 
 // Returns the text by which a book is found and sorted. Case, extra spaces and leading zeros don't
-// count. Each number follows its count of digits, so that book 9 comes before book 10.
+// count. Each number follows its count of digits, so that book 9 comes before book 10. Keys are
+// stored, so a change to them needs a migration.
 pub fn key_of(book: Str) -> Text {
   var key = "", digits = ""
-  for char in book.lower_ascii().words().list().join(" ").chars {
+  for char in tidy(book).chars {
     if char.is_digit() {
       if digits == "0" { digits.clear() }
       digits.push_char(char)
@@ -22,6 +23,9 @@ pub fn key_of(book: Str) -> Text {
   key + with_length(digits)
 }
 
+// In lower case, with one plain space between words.
+fn tidy(book: Str) -> Text { unicode.words(book.lower_ascii()).join(" ") }
+
 fn with_length(digits: Str) -> Text {
   if digits.is_empty() { "" } else { "{digits.size.zero_pad(2)}{digits}" }
 }
@@ -32,7 +36,7 @@ const months: Str =
 // Returns whether a spreadsheet could take a book for a date or a time because of the words in it,
 // as it would MAR12, 2-Jan or 12 A.
 pub fn is_spelled_like_date(book: Str) -> Bool {
-  var name = unicode.words(book.lower_ascii()).join(" ")
+  var name = tidy(book)
   if name.ends_with(" a") or name.ends_with(" p") { name.push('m') }
   words = unicode
     .split_where(name, char => not unicode.is_letter(char))

@@ -72,5 +72,15 @@ pub Migrations is db.Schema {
         create index search_by_owner on search (owner_id, saved_at, id)
         """,
     ).ignorable(),
+    // Older keys kept no-break spaces, and Unicode's other ones.
+    db.step(
+      "tidy_spaces_in_book_keys",
+      """
+        update deed
+        set book_key = btrim(regexp_replace(
+          book_key, '[ \\v\\u0085\\u00a0\\u1680\\u2000-\\u200a\\u2028\\u2029\\u202f\\u205f\\u3000]+', ' ', 'g'))
+        where book_key ~ '[^ -~]'
+        """,
+    ).ignorable(),
   ]
 }

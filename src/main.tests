@@ -9,6 +9,7 @@ import server/db { Schema }
 import server/scenarios { Reply, TestClient, anonymous, as_user, becomes_true, kill, start }
 import server/test_db
 import server/two_worlds
+import ./books
 
 with scenarios
 
@@ -163,6 +164,24 @@ test "a deed whose book was pasted with a no-break space is found, and listed wi
 
     expect all_of(ann, "/deeds?book=DB+12&page=1", "id") == ["2", "3", "4"]
     expect all_of(ann, "/deeds", "id") == ["2", "3", "4", "1"]
+  })
+}
+
+test "a deed from when only plain spaces were tidied has the key that a new one would" {
+  inserts: [Sql] = [
+    """
+      insert into st_member (id, name, login_name, stamp) values ('old', 'old', 'old', '');
+      insert into deed (book, book_key, page, entered_by)
+      select c || 'DB' || c || c || '007 ' || c || 'A' || c, c || 'db' || c || c || '017 ' || c || 'a' || c, 1, 'old'
+      from generate_series(1, 12288) n, chr(n) c where n = 11 or n >= 127
+      """,
+  ]
+  test_db.run(main, database.Migrations.steps[..9], settings: first_admin, inserts: inserts, () => {
+    for row in test_db.rows("select book, book_key from deed") {
+      expect row[0].map(book => books.key_of(book)) == row[1]
+    }
+
+    expect all_of(logged_in("admin"), "/deeds?book=DB+7+A", "id").size == 20
   })
 }
 
@@ -475,9 +494,9 @@ test "adjoiners download as a sheet, where a book's name can't run as a formula"
 }
 
 // Enters a deed in each book, and returns how a sheet of them writes those books.
-fn books_in_sheet(books: [Text]) -> List<Text> {
+fn books_in_sheet(names: [Text]) -> List<Text> {
   admin = logged_in("admin")
-  for book in books { expect enter(admin, book, 1, ["N 1 foot"]).status() == 201 }
+  for book in names { expect enter(admin, book, 1, ["N 1 foot"]).status() == 201 }
   sheet = admin.get("{save(admin, `{"name":"all"}`)}/courses.csv?sort=deed_id")
   csv.rows(sheet.body, ',')[1..].map(cells => copy cells[0])
 }
@@ -490,15 +509,15 @@ test "a spreadsheet can't take book MAR12 for a date, or book 12 A for midnight"
 
 test "a sheet marks each book that's spelled like a date or a time" {
   months = "January February March April May June July August September October November December"
-  var books: List<Text> = ["Sept 2", "5 Mar 9 am", "9:30 p", "9\u{a0}A"]
+  var names: List<Text> = ["Sept 2", "5 Mar 9 am", "9:30 p", "9\u{a0}A"]
   for month in months.words() {
     for name in [month, month[..3].upper_ascii()] {
-      books.extend(["{name}12", "{name} 5", "2-{name}", "{name}. 1999", "5 {name} 1999"])
+      names.extend(["{name}12", "{name} 5", "2-{name}", "{name}. 1999", "5 {name} 1999"])
     }
   }
 
-  for half in [" A", " p", " AM", "am", " Pm", "PM"] { books.extend(["9{half}", "12{half}"]) }
-  with_server(() => { expect books_in_sheet(books) == books.map(book => "'{book}") })
+  for half in [" A", " p", " AM", "am", " Pm", "PM"] { names.extend(["9{half}", "12{half}"]) }
+  with_server(() => { expect books_in_sheet(names) == names.map(book => "'{book}") })
 }
 
 test "a sheet leaves an ordinary book as it is, and marks no book twice" {
