@@ -82,6 +82,16 @@ test "a disabled abstractor is shut out until they're enabled" {
   })
 }
 
+test "the list shows an abstractor as adding them did, and says when they're disabled" {
+  with_server(() => {
+    admin = logged_in("admin")
+    added = admin.post("/abstractors", new_account("ann"))
+    expect admin.get("/abstractors").json_at("items.1") == added.body
+    _ = admin.post("/abstractors/{added.text_at("id")}/disable", "")
+    expect admin.get("/abstractors").json_at("items.1.disabled") == "true"
+  })
+}
+
 test "a new password ends the old one and its sessions" {
   with_server(() => {
     ann = add_abstractor("ann")
