@@ -58,10 +58,26 @@ fn add_abstractor(_: Staff<Text>, edit tx: Tx, new: Hashed) -> Response {
     .to_response(201)
 }
 
-data Abstractors is Json { items: List<Member> }
+// This is what `Member.to_response` sends. A Member's own JSON is its saved form, with other names.
+data Abstractor {
+  id: Text,
+  name: Text,
+  role: Int,
+  disabled: Bool,
+  invited: Bool,
+  guest: Bool,
+  unconfirmed: Bool,
+}
+
+fn abstractor_of(member: Member) -> Abstractor {
+  Member { id, name, role, disabled, invited, guest, unconfirmed } = member
+  Abstractor { id, name, role, disabled, invited, guest, unconfirmed }
+}
+
+data Abstractors is Json { items: List<Abstractor> }
 
 fn list_abstractors(_: Staff<Text>) -> Abstractors {
-  Abstractors { items: members_sql.list().items }
+  Abstractors { items: members_sql.list().items.map(member => abstractor_of(member)) }
 }
 
 fn disable(admin: Staff<Text>, edit tx: Tx, id: Str) {
