@@ -44,7 +44,11 @@ Courses is tables.OfParent {
   parent_column = "deed_id"
 }
 
-pub fn deeds() -> sql.Rows<Deeds> { Deeds.rows().read_only() }
+pub fn deeds() -> sql.Rows<Deeds> {
+  claim any sql.Writable<Deeds, sql.Everyone>.read_only(_) returned rows { identical(result, rows) }
+
+  Deeds.rows().read_only()
+}
 
 pub fn courses() -> sql.Rows<Courses> { Courses.under(Deeds.rows().as_parents()).readable() }
 

@@ -34,6 +34,10 @@ claim never uses Db.write except [
 
 // Courses are only written with their deed. The database removes them with it.
 claim never uses tables.OfParent.under except [access.courses, access.own_courses]
+claim never uses tables.OfParent.whole
+claim never uses tables.Under.writable except [access.own_courses]
+claim never uses tables.Under.by_anyone
+claim never uses tables.Under.mine
 claim never uses access.own_courses except [deeds.add_deed]
 
 // Of these, only `removable_deeds` can change someone else's deed.
@@ -43,6 +47,8 @@ claim never uses tables.Shared.rows except [
   access.own_deeds,
   access.removable_deeds,
 ]
+
+claim never uses tables.Shared.whole except [access.Deeds.column]
 
 // Searches are only reached as the caller's own.
 claim never uses tables.OfMember.writable except [access.own_searches]
