@@ -93,6 +93,8 @@ fn Lookup.query(self) -> db_query.Query {
 }
 
 pub fn Lookup.page(self, paging: Paging) -> Page<Hit> {
+  claim never uses db_query.build except [Lookup.query]
+  claim before Lookup.query(asked) { asked == self }
   claim if succeeds {
     any db_query.Query.page<Recorded>(_, _, _) returned found {
       result.next == found.next and result.items.map(hit => hit.course.value) == found.items
@@ -122,6 +124,13 @@ pub const sheet_limits: http.Options = http.Options { time_limit: 60s, cpu: 2s }
 
 // Returns a download of every result, as they all were at one moment.
 pub fn Lookup.sheet(self, name: Str) -> http.Response {
+  // It reads the same query that a page does.
+  claim never uses db_query.build except [Lookup.query]
+  claim before Lookup.query(asked) { asked == self }
+  claim before db.each_batch<Recorded>(statement, _, _) {
+    any db_query.Query.select<Recorded>(_) returned selected { identical(statement, selected) }
+  }
+
   var sheet = csv.Writer.for_people(','), count = 0
   sheet.write_row(["Book", "Page", "Course", "Call", "Azimuth", "Feet", "Reversed", "Deed"])
   db.each_batch(@query().select<Recorded>(), courses => {

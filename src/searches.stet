@@ -137,6 +137,8 @@ fn NewSearch.criteria(self) -> Criteria {
 }
 
 fn add_search(caller: SignedIn<Text>, edit tx: Tx, new: NewSearch) -> Created<Search> {
+  claim before db.Db.write { NewSearch.criteria(new) returned _ }
+
   Criteria { azimuths, lengths, direction } = new.criteria()
   Created(row.required(tx.execute_one<Search>("""
     insert into {access.own_searches(caller)}
