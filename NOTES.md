@@ -1,7 +1,11 @@
 # Notes
 
 ## Open questions
-None.
+- **Could a comma just before a number be a decimal point?** `E ,5 chains` is stored as 5 chains and `N 45°,5 E` as 45°05', while both are refused with a period. Refusing them would also refuse `E,5 chains`.
+- **Should more of deeds' wording be read?** `N.45°E.`, "a distance of", `45°15"` with no minutes, `½` and inches are refused, so the abstractor has to retype them.
+- **Should one caller's searches be limited?** Nothing limits how many a script saves or runs at once. On 3 million courses, 32 pages at once sorted by `call` held up a small sheet for 26 seconds. A limit for each caller would make large scripts wait or retry.
+- **Should an admin be removable?** No admin can disable an admin, so one who leaves has to be shut out in the database. A role above admin would allow it.
+- **Will other programs write to the tables?** It's taken that none will. If one removes a course, the deed is shown without it. Triggers would stop that, and make writes about a fifth slower.
 
 ## Rules that always hold
 1. A call is stored with the azimuth that its bearing means, from 0 up to but not including 1,296,000, and due north is 0 on either side.
@@ -34,5 +38,7 @@ None.
 - A book has up to 40 characters, a call or a search's name 200, and a deed 1 to 2,000 calls. A page has up to 500 results, or 100 items of another list.
 - A sheet shows the courses as they were at one moment. One of over 100,000 is refused with 422, and never cut short.
 - A sheet has an apostrophe before any cell that a spreadsheet would run, or any book that it would change, such as `007`, `3-4`, `MAR12` or `12 A`. Only English months count, and `112`, `12A` and `DB 12` are left as they are.
+- An unknown name in a query string is ignored, so a misspelled tolerance gives exact matches only.
+- `/healthz` says that the server is up, and doesn't ask the database.
 - A key is shown once. It ends when its abstractor changes their password or is disabled, and gets 401 from a route that needs a session.
 - There's no password reset. A disabled abstractor's deeds stay.

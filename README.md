@@ -8,9 +8,10 @@ An HTTP service on Postgres for title abstractors. It stores the courses of reco
 | Setting | |
 |-|-|
 | `DATABASE_URL` | The database, whose tables it creates |
-| `ADMIN_NAME`, `ADMIN_PASSWORD` | The first admin, who's added once |
+| `ADMIN_NAME`, `ADMIN_PASSWORD` | The first admin, who's added once. Starting with a new name adds another |
 | `HOST`, `PORT` | Where it listens, which is 127.0.0.1:8080 by default |
 | `HOSTS` | The host names that it answers to, once it's deployed |
+| `STET_BEHIND_PROXY` | `https` or `http` behind a proxy, or else every caller counts as the proxy when password guesses are limited |
 
 To try it on a development database, build it with `stet build`, and then:
 
@@ -40,6 +41,7 @@ Send a session's token or a script's key as a bearer token. In replies, azimuths
 | Route | Takes | Who |
 |-|-|-|
 | `POST /login` | `name`, `password` | Anyone |
+| `GET /healthz` | | Anyone |
 | `POST /logout` | | Session |
 | `POST /password` | `old_password`, `new_password` | Session |
 | `POST /abstractors`, `GET /abstractors` | `name`, `password` to add one | Admin |
@@ -71,10 +73,10 @@ The numbers are those of the rules in NOTES.md. A proof sees which functions are
 - Checked at run time: the database refuses an azimuth that's out of range, or a negative distance.
 
 **Searches and adjoiners (3, 4)**
-- Proved: a new search has the ranges that its texts mean. A saved one's filter passes just the courses in its row's ranges, across north too, in the direction that's asked for.
+- Proved: a search is saved only after its texts have been read as the ranges that they mean. A saved one's filter passes just the courses in its row's ranges, across north too, in the direction that's asked for.
 - Proved: the filter for adjoiners passes just the courses of other deeds that are within the tolerances of the line, from either end. A bearing with both of its letters swapped has the opposite azimuth.
-- Proved: that filter is the one that the query is built from. On a page and in a sheet's row, a course that passes it is marked as reversed just if it didn't match as written.
-- Only tested: the SQL that saves a search and fetches a search or a line, that the database's answers agree with the filter, and the rest of a sheet. test/model.py compares them with a plain model.
+- Proved: that filter is the one that a page's or a sheet's query is built from. On a page and in a sheet's row, a course that passes it is marked as reversed just if it only matched from its other end, or the search is only for reversed calls.
+- Only tested: the SQL that puts those ranges in a search's row and fetches a search or a line, that the database's answers agree with the filter, and the rest of a sheet. test/model.py compares them with a plain model. Which books a sheet marks is tested against a list, and not in a spreadsheet.
 
 **Whole deeds (5)**
 - Proved: nothing of a deed is written until all of its calls have been read. Entering it succeeds only after an insert of one course for each call, in order, with what that call means. No other route writes courses.
@@ -82,12 +84,12 @@ The numbers are those of the rules in NOTES.md. A proof sees which functions are
 
 **Privacy (6)**
 - Proved: every statement on searches gets its rows from the library's rule for the caller's own. Someone who isn't an admin gets deeds to change only from the rule for those that they entered.
-- Only tested: that those rules pick the right rows, that sign-in finds the right person, and that another abstractor, an admin or a stranger gets the same replies whether or not a search was saved. Timing isn't compared.
+- Only tested: that those rules pick the right rows, that sign-in finds the right person and whether they're an admin, and that another abstractor, an admin or a stranger gets the same replies whether or not a search was saved. Timing isn't compared, and the server's log shows who saved a search and when.
 
 **Keys (7)**
 - Proved: of the routes that are opened to keys, only saving and removing a search write. None of them can change a deed or make a key.
 - Only tested: that the library turns a key away from the other routes, and that a key stops working.
 
 **Order and pages (8, 9)**
-- Proved: the query's sort is the one that was asked for, and then book, page, entry and course, ascending. A page has just the courses that the query returned, in its order.
+- Proved: the query's sort is the one that was asked for, and then book, page, entry and course, ascending. A page has just the courses that the query returned, in its order, and a sheet reads that same query.
 - Only tested: how books compare, and that the database's order, pages and sheets agree with test/model.py.
