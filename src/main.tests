@@ -234,8 +234,8 @@ test "a deed is removed whole or not at all, whatever fails" {
     ann = add_abstractor("ann")
     _ = enter(ann, "1", 1, ["N 1 foot", "E 2 feet"])
     removal = simulate(() => ann.delete("/deeds/1"))
-    expect count_rows() == [["0", "0"]]
-      or (count_rows() == [["1", "2"]] and removal.end is not :status(204))
+    counts = count_rows()  // Just once, since a removal whose reply was lost may still be running.
+    expect counts == [["0", "0"]] or (counts == [["1", "2"]] and removal.end is not :status(204))
   })
 }
 
