@@ -103,6 +103,61 @@ test "a new password ends the old one and its sessions" {
   })
 }
 
+// ## Admins
+
+// Restarts the server with `name` as the admin in its settings.
+fn start_with_admin(name: Str) {
+  start(["ADMIN_NAME={name}", "ADMIN_PASSWORD={name}'s password"])
+}
+
+fn id_of(name: Str) -> Text { log_in(name, "{name}'s password").text_at("id") }
+
+test "a departed admin is shut out by the next one, until they're enabled" {
+  with_server(() => {
+    start_with_admin("first")
+    (first, id) = (logged_in("first"), id_of("first"))
+    script = script_with(add_key(first, "first's password"))
+    deed = enter(first, "1", 1, ["N 1 foot"])
+    search = save(first, north_lines)
+
+    start_with_admin("second")
+    second = logged_in("second")
+    expect second.post("/abstractors/{id}/disable", "").status() == 204
+    expect first.get("/deeds").status() == 401 and script.get("/deeds").status() == 401
+    refused = log_in("first", "first's password")
+    expect refused.status() == 403 and refused.text_at("code") == "shut_out"
+    listed = second.get("/abstractors")
+    expect listed.text_at("items.1.name") == "first"
+      and listed.json_at("items.1.disabled") == "true"
+    expect second.get("/deeds/{deed.int_at("id")}").body == deed.body
+
+    start_with_admin("first")
+    expect log_in("first", "first's password").status() == 403
+
+    expect second.post("/abstractors/{id}/enable", "").status() == 204
+    expect logged_in("first").get("/abstractors").status() == 200
+    expect logged_in("first").get(search).status() == 200
+    expect first.get("/deeds").status() == 401 and script.get("/deeds").status() == 401
+  })
+}
+
+test "an admin can't disable themselves, and nor can an abstractor or a key disable them" {
+  with_server(() => {
+    start_with_admin("second")
+    (ann, second, first_id) = (add_abstractor("ann"), logged_in("second"), id_of("admin"))
+    script = script_with(add_key(second, "second's password"))
+    for action in ["disable", "enable"] {
+      expect second.post("/abstractors/{id_of("second")}/{action}", "").status() == 403
+      expect ann.post("/abstractors/{first_id}/{action}", "").status() == 403
+      expect script.post("/abstractors/{first_id}/{action}", "").status() == 401
+      expect second.post("/abstractors/nobody/{action}", "").status() == 404
+    }
+
+    expect all_of(second, "/abstractors", "disabled") == ["false", "false", "false"]
+    expect script.get("/deeds").status() == 200
+  })
+}
+
 // ## Deeds
 
 fn enter(client: TestClient, book: Str, page: Int, calls: List<Text>) -> Reply {
