@@ -158,6 +158,129 @@ test "an admin can't disable themselves, and nor can an abstractor or a key disa
   })
 }
 
+// Ann is an abstractor, and the others are admins.
+type Person = admin | second | third | ann
+type Action = disable | enable
+data Attempt { by: Person, action: Action, on: Person }
+type Attempts = List<Attempt> where it.size <= 6
+
+// Someone's id, and their latest session and key.
+data Account { id: Text, session: TestClient, script: TestClient }
+
+fn account_of(person: Person) -> Account {
+  session = logged_in(person.name)
+  key = add_key(session, "{person.name}'s password")
+  Account { id: key.text_at("creator"), session, script: script_with(key) }
+}
+
+// Returns an account for each Person.
+fn set_up_office() -> List<Account> {
+  for name in ["second", "third"] { start_with_admin(name) }
+  _ = add_abstractor("ann")
+  Person.all.map(person => account_of(person))
+}
+
+fn Attempt.send(self, office: [Account]) -> Reply {
+  office[Int(@by)].session.post("/abstractors/{office[Int(@on)].id}/{@action.name}", "")
+}
+
+// Makes each attempt on the server and on a plain list of who's disabled, and compares them.
+fn compare_with_model(attempts: [Attempt]) {
+  var office = set_up_office(), is_disabled = [false; 4], ended = List<TestClient>()
+  for attempt in attempts {
+    (by, on) = (Int(attempt.by), Int(attempt.on))
+    expected = if is_disabled[by] {
+      401
+    } else if attempt.by is :ann or by == on {
+      403
+    } else {
+      204
+    }
+
+    expect attempt.send(office).status() == expected
+    if expected == 204 {
+      if attempt.action is :disable { ended.extend([office[on].session, office[on].script]) }
+      if attempt.action is :enable and is_disabled[on] { office[on] = account_of(attempt.on) }
+      is_disabled[on] = attempt.action is :disable
+    }
+
+    for client in ended { expect client.get("/deeds").status() == 401 }
+    for at, person in Person.all {
+      if is_disabled[at] {
+        expect log_in(person.name, "{person.name}'s password").status() == 403
+      } else {
+        expect office[at].script.get("/deeds").status() == 200
+        expect office[at].session.get("/abstractors").status()
+          == if person is :ann { 403 } else { 200 }
+      }
+    }
+
+    expect is_disabled[..3].has(false)
+  }
+}
+
+test "any admin disables or enables anyone else, and a disabled one stays out" (
+  attempts: Attempts,
+) {
+  set_time_limit(5m)
+  with_server(() => compare_with_model(attempts))
+}
+
+test "admins who disable one another at the same moment never all succeed" {
+  set_time_limit(5m)
+  with_server(() => {
+    office = set_up_office()
+    ring = Person.all[..each(2, 3)]
+    statuses = simulate(only: [], () => tasks.map_index(ring.size, at => {
+      Attempt { by: ring[at], action: :disable, on: ring[(at + 1) % ring.size] }.send(office)
+        .status()
+    }))
+
+    expect statuses.has(204) and statuses.has(401)
+    for at, status in statuses {
+      target = ring[(at + 1) % ring.size].name
+      if status == 204 {
+        expect log_in(target, "{target}'s password").status() == 403
+      } else {
+        expect status == 401 and logged_in(target).get("/abstractors").status() == 200
+      }
+    }
+  })
+}
+
+test "no session or key that an admin gets while they're being disabled outlasts that" {
+  set_time_limit(5m)
+  with_server(() => {
+    office = set_up_office()
+    leaver = office[Int(Person.admin)].session
+    change = `{"old_password":"admin's password","new_password":"metes and bounds"}`
+    route = each("/login", "/keys", "/password")
+    replies = simulate(only: [], () => tasks.map_index(2, at => {
+      if at == 0 {
+        return Attempt { by: :second, action: :disable, on: :admin }.send(office)
+      }
+
+      match route {
+        "/login" => log_in("admin", "admin's password")
+        "/keys" => add_key(leaver, "admin's password")
+        else => leaver.post(route, change)
+      }
+    }))
+
+    expect replies[0].status() == 204
+    if replies[1].status() >= 400 { return }
+    late = if route == "/keys" {
+      script_with(replies[1])
+    } else {
+      as_user("late").with_login(replies[1])
+    }
+
+    expect late.get("/deeds").status() == 401
+    expect Attempt { by: :second, action: :enable, on: :admin }.send(office).status() == 204
+    expect late.get("/deeds").status() == 401
+  })
+}
+
 // ## Deeds
 
 fn enter(client: TestClient, book: Str, page: Int, calls: List<Text>) -> Reply {
