@@ -4,7 +4,6 @@
 - **Could a comma just before a number be a decimal point?** `E ,5 chains` is stored as 5 chains and `N 45°,5 E` as 45°05', while both are refused with a period. Refusing them would also refuse `E,5 chains`.
 - **Should more of deeds' wording be read?** `N.45°E.`, "a distance of", `45°15"` with no minutes, `½` and inches are refused, so the abstractor has to retype them.
 - **Should one caller's searches be limited?** Nothing limits how many a script saves or runs at once. On 3 million courses, 32 pages at once sorted by `call` held up a small sheet for 26 seconds. A limit for each caller would make large scripts wait or retry.
-- **Should an admin be removable?** No admin can disable an admin, so one who leaves has to be shut out in the database. A role above admin would allow it.
 - **Will other programs write to the tables?** It's taken that none will. If one removes a course, the deed is shown without it. Triggers would stop that, and make writes about a fifth slower.
 
 ## Rules that always hold
@@ -17,6 +16,8 @@
 7. A script's key can't change a deed or make another key, and stops working when it's revoked.
 8. Whatever the sort, results that tie are in ascending order of book, page, entry and course.
 9. Pages of any size and the sheet give the same courses in the same order, each once.
+10. A disabled admin or abstractor can do nothing, by any session or key.
+11. No requests, in any order or at once, leave the office without an enabled admin.
 
 ## Other rules
 - The service is for one office, whose deeds are shared and whose searches are private.
@@ -41,4 +42,4 @@
 - An unknown name in a query string is ignored, so a misspelled tolerance gives exact matches only.
 - `/healthz` says that the server is up, and doesn't ask the database.
 - A key is shown once. It ends when its abstractor changes their password or is disabled, and gets 401 from a route that needs a session.
-- There's no password reset. A disabled abstractor's deeds stay.
+- There's no password reset.

@@ -35,6 +35,15 @@ api "$URL/deeds/1/courses/1/adjoiners?bearing_within=0-30&distance_within=1ft"
 api $URL/keys --json '{"label": "nightly script", "password": "metes and bounds"}'
 ```
 
+## Handing over to a new admin
+1. Restart the service with the new admin's name and a password in `ADMIN_NAME` and `ADMIN_PASSWORD`. The name has to be a new one, since an abstractor who already has it isn't made an admin.
+2. The new admin logs in, and changes that password by `POST /password` if anyone else has seen it.
+3. They find the old admin's `id` in `GET /abstractors`, and send `POST /abstractors/:id/disable`.
+
+Disabling an admin or an abstractor ends their sessions and keys at once, and they can't log in. Their deeds and searches are kept. Once another admin enables them, they log in with the role that they had, and their old sessions and keys stay ended. Starting with their name in `ADMIN_NAME` doesn't enable them.
+
+An admin who tries to disable or enable themselves gets 403. If two disable each other at the same moment, one succeeds and the other gets 401, which can take a second.
+
 ## Routes
 Send a session's token or a script's key as a bearer token. In replies, azimuths are in arcseconds and distances in hundredths of a foot.
 
@@ -45,7 +54,7 @@ Send a session's token or a script's key as a bearer token. In replies, azimuths
 | `POST /logout` | | Session |
 | `POST /password` | `old_password`, `new_password` | Session |
 | `POST /abstractors`, `GET /abstractors` | `name`, `password` to add one | Admin |
-| `POST /abstractors/:id/disable`, `…/enable` | | Admin |
+| `POST /abstractors/:id/disable`, `…/enable` | | Admin, for any abstractor or other admin |
 | `POST /keys`, `GET /keys`, `DELETE /keys/:id` | `label`, `password` to make one | Session |
 | `POST /deeds` | `book`, `page`, `calls` | Session |
 | `DELETE /deeds/:id` | | Whoever entered it, or an admin |
@@ -93,3 +102,7 @@ The numbers are those of the rules in NOTES.md. A proof sees which functions are
 **Order and pages (8, 9)**
 - Proved: the query's sort is the one that was asked for, and then book, page, entry and course, ascending. A page has just the courses that the query returned, in its order, and a sheet reads that same query.
 - Only tested: how books compare, and that the database's order, pages and sheets agree with test/model.py.
+
+**Admins (10, 11)**
+- Proved: only one route disables anyone, and it never disables the id of the admin who calls it.
+- Only tested: that an admin can disable and enable everyone else and that nobody else can, that a disabled person's sessions, keys and logins are refused, and that admins who disable one another at once never all succeed. That last relies on the library's check of the caller in each change.

@@ -1,8 +1,10 @@
 // Who is calling, and which rows they may reach.
+import error
 import sql
 import server/api_keys_sql
 import server/auth
-import server/http { MaybeStaff, SignedIn }
+import server/http { MaybeStaff, SignedIn, Staff }
+import server/members
 import server/members_sql
 import server/row_ids
 import server/tables
@@ -19,6 +21,17 @@ pub const accepts_keys: http.Options = http.Options { caller_kinds: ["_", "key"]
 pub fn sign_in(request: http.SignInRequest) -> auth.SignIn<Text> {
   by_key = api_keys_sql.by_api_key(request.bearer(), members_sql.account_of)
   if by_key is :unknown { members_sql.identify_caller(request, database.accounts) } else { by_key }
+}
+
+// ## Accounts
+
+// An admin may disable or enable anyone else, including another admin. That always leaves one,
+// since the library keeps a change's caller from being disabled until it commits, or else fails it.
+pub fn permission_over(admin: Staff<Text>, id: Str) -> members.Permission {
+  claim succeeds == (id != admin.id)
+
+  if id == admin.id { fail error.forbidden(code: "outranked") }
+  members.allowed_by_app()
 }
 
 // ## Deeds

@@ -6,6 +6,7 @@ import server/http { Anyone, Created, NoLimit, Request, Response, SignedIn, Staf
 import server/members { Member, PasswordHash }
 import server/members_sql
 import server/verbs { Verbs }
+import ./access
 import ./database
 
 pub fn add_routes(edit router: http.Router<Text>) {
@@ -81,9 +82,11 @@ fn list_abstractors(_: Staff<Text>) -> Abstractors {
 }
 
 fn disable(admin: Staff<Text>, edit tx: Tx, id: Str) {
-  members.disable(edit tx, id, members.as_staff(admin), database.accounts)
+  claim before members.disable(_, disabled, _, _) { disabled != admin.id }
+
+  members.disable(edit tx, id, access.permission_over(admin, id), database.accounts)
 }
 
 fn enable(admin: Staff<Text>, edit tx: Tx, id: Str) {
-  members.enable(edit tx, id, members.as_staff(admin), database.accounts)
+  members.enable(edit tx, id, access.permission_over(admin, id), database.accounts)
 }

@@ -32,6 +32,10 @@ claim never uses Db.write except [
   searches.remove_search,
 ]
 
+// An admin's right to disable or enable others is the only exception to the library's rule of rank.
+claim never uses members.allowed_by_app except [access.permission_over]
+claim never uses members.disable except [accounts.disable]
+
 // Courses are only written with their deed. The database removes them with it.
 claim never uses tables.OfParent.under except [access.courses, access.own_courses]
 claim never uses tables.OfParent.whole
