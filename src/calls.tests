@@ -77,6 +77,28 @@ test "a period may end an abbreviation, and a comma may follow a mark" {
   expect read_call(text) == Call { azimuth: 163_800, distance: 27_060 }
 }
 
+test "a comma that could be a decimal point is refused, as a period is" {
+  point = each(",", ".")
+  distance =
+    each("{point}5 chains", "4 chains {point}5 links", "4 chs.{point}5 lks.", "4'{point}5 lks")
+  expect read_call("N 45 E {distance}") fails :bad_distance
+  expect read_distance(distance) fails :bad_distance
+
+  angle = each("45°{point}5", "45º{point}5", "45°30'{point}15\"", "45-{point}5", "45 deg {point}5")
+  expect read_call("N {angle} E 10 ft") fails :bad_angle
+  expect read_direction(angle) fails :bad_angle
+  expect read_angle(angle) fails :bad_angle
+}
+
+test "a comma may follow a letter, come before a space or mark thousands" {
+  expect read_call(each("N 45 E,5 chains", "N 45 E, 5 chains", "N,45 E , 5 chains"))
+    == Call { azimuth: 162_000, distance: 33_000 }
+  expect read_call("N 45 E 4 chains,10 links").distance == 27_060
+  expect read_call("N 45 E 1,320.50 ft").distance == 132_050
+  expect read_call(each("N 45°, 5' E 10 ft", "N 45 degrees,5' E 10 ft"))
+    == Call { azimuth: 162_300, distance: 1_000 }
+}
+
 expect read_call(`N 45°30' 120 feet`) fails :bad_distance
 expect read_call("N 45 E 4 1/2 chains") fails :bad_character
 expect read_distance(each("120.505 feet", "12.25 rods", "1.0001 chains")) fails :inexact

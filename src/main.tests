@@ -328,6 +328,36 @@ test "a deed with one bad call isn't stored, and the reply says which" {
   })
 }
 
+test "a deed with a comma that could be a decimal point isn't stored" {
+  with_server(() => {
+    ann = add_abstractor("ann")
+    for call in [
+      "N 45 E ,5 chains",
+      "N 45°,5 E 10 ft",
+      `N 45°30',15" E 10 ft`,
+      "N 45 E 4 chains ,5 links",
+    ] {
+      refused = enter(ann, "112", 40, ["N 10 E 5 feet", call])
+      expect refused.status() == 400 and refused.text_at("field") == "calls[1]"
+    }
+
+    expect count_rows() == [["0", "0"]]
+  })
+}
+
+test "a deed that was stored with such a comma is still shown and found as it was" {
+  with_server(() => {
+    ann = add_abstractor("ann")
+    _ = enter(ann, "112", 40, ["N 45 E 5 chains"])
+    expect is_committed("update course set call = 'N 45 E ,5 chains'")
+    kill()
+    start([])
+    expect ann.get("/deeds/1").int_at("courses.0.distance") == 33_000
+    path = save(ann, `{"name":"a","distance":{"min":"5 chains"}}`)
+    expect all_of(ann, "{path}/courses", "call") == ["N 45 E ,5 chains"]
+  })
+}
+
 test "deeds are listed in the order of their books, and found by book and page" {
   with_server(() => {
     ann = add_abstractor("ann")
@@ -456,6 +486,10 @@ test "a search with a bad range is refused, and the reply says where" {
       (`{"name":"a","bearing":{"from":"355"}}`, "bearing.to"),
       (`{"name":"a","distance":{"min":"300"}}`, "distance.min"),
       (`{"name":"a","distance":{"min":"1 chain","max":"65 feet"}}`, "distance.max"),
+      (`{"name":"a","distance":{"min":",5 chains","max":"10 chains"}}`, "distance.min"),
+      (`{"name":"a","distance":{"max":",5 chains"}}`, "distance.max"),
+      (`{"name":"a","bearing":{"from":"355°,5","to":"5"}}`, "bearing.from"),
+      (`{"name":"a","bearing":{"from":"355","to":"N 4°,5 E"}}`, "bearing.to"),
       (`{"name":"a","direction":"backward"}`, "direction"),
     ] {
       refused = ann.post("/searches", search)
@@ -639,6 +673,19 @@ test "a tolerance reaches across north" {
     expect all_of(ann, "{path}?bearing_within=0-30&distance_within=1ft", "call") == near
     expect ann.get("{path}?bearing_within=91").text_at("field") == "bearing_within"
     expect ann.get("{path}?distance_within=1").text_at("field") == "distance_within"
+  })
+}
+
+test "a tolerance with a comma that could be a decimal point is refused" {
+  with_server(() => {
+    ann = add_abstractor("ann")
+    _ = enter(ann, "1", 1, ["N 1 foot"])
+    for route in ["adjoiners", "adjoiners.csv"] {
+      for (field, text) in [("distance_within", ",5ft"), ("bearing_within", ",5")] {
+        refused = ann.get("/deeds/1/courses/1/{route}?{field}={text}")
+        expect refused.status() == 400 and refused.text_at("field") == field
+      }
+    }
   })
 }
 
