@@ -22,7 +22,7 @@ pub spec fn is_digits(text: [u8]) -> Bool {
 
 // Whether a piece can be part of an angle or a distance.
 pub spec fn is_in_measure(piece: Piece) -> Bool {
-  compass(piece) is none and not spelling.is_stray_point(piece)
+  compass(piece) is none and not spelling.is_stray(piece)
 }
 
 // ## Bearings, in arcseconds
@@ -74,7 +74,7 @@ pub spec fn compass(piece: Piece) -> Int? {
 // The azimuth of a point of the compass, or of an angle between two, which may follow "due".
 pub spec fn bearing(pieces: [Piece]) -> Int? {
   claim if result is not none {
-    every piece in pieces { not spelling.is_stray_point(piece) }
+    every piece in pieces { not spelling.is_stray(piece) }
   }
 
   named = after(pieces, ["due"])
@@ -125,6 +125,26 @@ pub spec fn is_grouped(whole: [u8]) -> Bool {
     and is_digits(whole.replace(",", ""))
 }
 
+proof fn groups_have_no_stray_comma(whole: [u8]) {
+  require whole.parts(',')[0].size > 0, is_digits(whole.replace(",", ""))
+  require every group in whole.parts(',')[1..] { group.size == 3 }
+  decreases whole.size
+  claim not spelling.has_stray_comma(whole)
+
+  end = whole.find_or_end(',')
+  if end == whole.size { return }
+  rest = whole[end + 1..]
+  prove whole.replace(",", "") == whole[..end] + rest.replace(",", "")
+  prove whole.parts(',')[1..] == rest.parts(',')
+  groups_have_no_stray_comma(rest)
+  prove rest.find_or_end(',') == 3
+  prove rest.replace(",", "")[..3] == rest[..3]
+  prove spelling.is_before_thousands(whole, end)
+  prove every at in end + 1..whole.size {
+    if spelling.is_stray_comma(whole, at) { spelling.is_stray_comma(rest, at - end - 1) }
+  }
+}
+
 pub spec fn decimal_at(decimals: [u8], at: Int) -> Int {
   if 0 <= at < decimals.size { decimals[at] - '0' } else { 0 }
 }
@@ -132,11 +152,17 @@ pub spec fn decimal_at(decimals: [u8], at: Int) -> Int {
 // A thousand times the value of a number, whose decimals after the third have to be zeros.
 pub spec fn thousandths(number: [u8]) -> Int? {
   claim if result is some(value) { value >= 0 and number.size > 0 and number[0] != '.' }
+  claim if result is not none { not spelling.has_stray_comma(number) }
 
   (whole, after_point) = number.cut('.')
   decimals = after_point else []
   if not (is_grouped(whole) and is_digits(decimals)) { return none }
   if any at in 3..decimals.size { decimals[at] != '0' } { return none }
+  proof groups_have_no_stray_comma(whole)
+  prove every at in 0..number.size {
+    if spelling.is_stray_comma(number, at) { spelling.is_stray_comma(whole, at) }
+  }
+
   value_of_digits(whole.replace(",", ""), 10) * 1_000
     + decimal_at(decimals, 0) * 100
     + decimal_at(decimals, 1) * 10
@@ -192,4 +218,22 @@ pub proof fn a_broken_decimal_is_refused(text: [u8], left: Int, right: Int, cut:
   claim direction_in(text) is none and angle_in(text) is none and distance_in(text) is none
 
   spelling.keeps_broken_decimal(spelling.plain(text), left, right, 0)
+}
+
+// No reader guesses whether ",5" is five or a half. This is about the text as it was typed, in
+// which a degree sign isn't a letter.
+pub proof fn a_stray_comma_is_refused(text: [u8], cut: Int) {
+  require spelling.has_stray_comma(text)
+  claim call_in(text, cut) is none
+  claim direction_in(text) is none and angle_in(text) is none and distance_in(text) is none
+
+  plain = spelling.plain(text)
+  spelling.plain_keeps_stray_comma(text)
+  prove every comma in 0..plain.size {
+    if spelling.is_stray_comma(plain, comma) {
+      any piece in spelling.pieces(plain, 0) { spelling.is_stray(piece) }
+    }
+  } by {
+    if spelling.is_stray_comma(plain, comma) { spelling.keeps_stray_comma(plain, comma, 0) }
+  }
 }

@@ -18,6 +18,10 @@ pub spec fn is_digit_at(text: [u8], at: Int) -> Bool {
   0 <= at < text.size and '0' <= text[at] <= '9'
 }
 
+pub spec fn is_letter_at(text: [u8], at: Int) -> Bool {
+  0 <= at < text.size and text[at].is_letter()
+}
+
 pub spec fn is_punctuation(byte: u8) -> Bool { byte.is_space() or byte is ',' | '.' | ';' }
 
 pub spec fn is_allowed(byte: u8) -> Bool {
@@ -55,13 +59,15 @@ pub spec fn run_end(text: [u8], at: Int) -> Int {
   run_end(text, at + 1)
 }
 
-// Whether a gap before a number has a period that doesn't end a word, or a comma after a number.
+// Whether a gap before a number has a period that doesn't end a word, or a comma after a number, or
+// ends with a comma that doesn't end a word.
 pub spec fn is_doubtful(text: [u8], start: Int, end: Int) -> Bool {
   require 0 <= start < end <= text.size
 
   is_digit_at(text, end) and any at in start..end {
-    (text[at] == '.' and not (at > 0 and text[at - 1].is_letter()))
+    (text[at] == '.' and not is_letter_at(text, at - 1))
       or (text[at] == ',' and is_digit_at(text, start - 1))
+      or (text[at] == ',' and at == end - 1 and not is_letter_at(text, at - 1))
   }
 }
 
@@ -123,4 +129,91 @@ pub proof fn keeps_broken_decimal(text: [u8], left: Int, right: Int, at: Int) {
 
   end = run_end(text, at)
   if at <= left { keeps_broken_decimal(text, left, right, end) }
+}
+
+// Whether the byte at `at` has a digit before it and just three after it, as in 1,320.
+pub spec fn is_before_thousands(text: [u8], at: Int) -> Bool {
+  is_digit_at(text, at - 1)
+    and is_digit_at(text, at + 1)
+    and is_digit_at(text, at + 2)
+    and is_digit_at(text, at + 3)
+    and not is_digit_at(text, at + 4)
+}
+
+// Whether there's a comma at `at` that could be a decimal point, as in "E ,5" or "120,50".
+pub spec fn is_stray_comma(text: [u8], at: Int) -> Bool {
+  0 <= at < text.size
+    and text[at] == ','
+    and is_digit_at(text, at + 1)
+    and not is_letter_at(text, at - 1)
+    and not is_before_thousands(text, at)
+}
+
+pub spec fn has_stray_comma(text: [u8]) -> Bool {
+  any at in 0..text.size { is_stray_comma(text, at) }
+}
+
+// Spelling out a mark never hides such a comma, as "degrees" would with no space after it.
+pub proof fn plain_keeps_stray_comma(text: [u8]) {
+  require has_stray_comma(text)
+  claim has_stray_comma(plain(text))
+
+  lower = text.lower_ascii()
+  prove every at in 0..text.size { is_stray_comma(text, at) == is_stray_comma(lower, at) }
+  spaces = replaced(lower, "\u{a0}", " ")
+  degrees = replaced(replaced(spaces, "°", " degrees "), "º", " degrees ")
+  minutes = replaced(replaced(degrees, "′", "'"), "’", "'")
+  seconds = replaced(replaced(minutes, "\u{2033}", "\""), "”", "\"")
+  prove plain(text) == replaced(seconds, "''", "\"")
+}
+
+// Replaces a mark, and shows that the text still has a stray comma.
+spec fn replaced(text: [u8], mark: [u8], by: [u8]) -> [u8] {
+  require has_stray_comma(text)
+  require mark.size > 0, every byte in mark { byte != ',' and not byte.is_digit() }
+  require by.size > 0,
+    not by[0].is_digit(),
+    not by[by.size - 1].is_digit(),
+    not by[by.size - 1].is_letter()
+  decreases text.size
+  claim result == text.replace(mark, by) and has_stray_comma(result)
+
+  start = text.find_bytes(mark) else return text
+  (before, after) = (text[..start], text[start + mark.size..])
+  prove every at in 0..text.size {
+    if is_stray_comma(text, at) {
+      is_stray_comma(before, at) or is_stray_comma(after, at - start - mark.size)
+    }
+  }
+
+  rest = if has_stray_comma(after) { replaced(after, mark, by) } else { after.replace(mark, by) }
+  whole = before + by + rest
+  prove every at in 0..before.size {
+    if is_stray_comma(before, at) { is_stray_comma(whole, at) }
+  }
+
+  prove every at in 0..rest.size {
+    if is_stray_comma(rest, at) { is_stray_comma(whole, start + by.size + at) }
+  }
+
+  whole
+}
+
+// Whether a piece has a period or a comma that no reader may accept.
+pub spec fn is_stray(piece: Piece) -> Bool {
+  is_stray_point(piece) or (piece.is_number and has_stray_comma(piece.text))
+}
+
+// A stray comma is never dropped. It stays in its number, or else its gap is kept as a period.
+pub proof fn keeps_stray_comma(text: [u8], comma: Int, at: Int) {
+  require is_stray_comma(text, comma), 0 <= at <= comma
+  decreases text.size - at
+  claim any piece in pieces(text, at) { is_stray(piece) }
+
+  end = run_end(text, at)
+  if end <= comma {
+    keeps_stray_comma(text, comma, end)
+  } else if kind_at(text, at) is :numeral {
+    prove is_stray_comma(text[at..end], comma - at)
+  }
 }
