@@ -1,14 +1,13 @@
 # Notes
 
 ## Open questions
-- **Could a comma just before a number be a decimal point?** `E ,5 chains` is stored as 5 chains and `N 45°,5 E` as 45°05', while both are refused with a period. Refusing them would also refuse `E,5 chains`.
 - **Should more of deeds' wording be read?** `N.45°E.`, "a distance of", `45°15"` with no minutes, `½` and inches are refused, so the abstractor has to retype them.
 - **Should one caller's searches be limited?** Nothing limits how many a script saves or runs at once. On 3 million courses, 32 pages at once sorted by `call` held up a small sheet for 26 seconds. A limit for each caller would make large scripts wait or retry.
 - **Will other programs write to the tables?** It's taken that none will. If one removes a course, the deed is shown without it. Triggers would stop that, and make writes about a fifth slower.
 
 ## Rules that always hold
 1. A call is stored with the azimuth that its bearing means, from 0 up to but not including 1,296,000, and due north is 0 on either side.
-2. A distance is stored exactly. A call that can't be read exactly is refused, and never guessed at or rounded.
+2. A distance is stored exactly. A call that can't be read exactly is refused, and never guessed at or rounded. No call, range or tolerance is used with a comma dropped that README.md says is refused.
 3. A search finds every course in its ranges and no other, even if it crosses north.
 4. A deed that calls my line from the other end is found.
 5. A deed is stored with all of its courses, or not at all.

@@ -65,6 +65,7 @@ Send a session's token or a script's key as a bearer token. In replies, azimuths
 | `GET /deeds/:id/courses/:number/adjoiners`, `…/adjoiners.csv` | `?bearing_within=&distance_within=&sort=` | Session or key |
 
 - **A call** is a bearing and a distance, and may begin with "thence". A bearing is like `N 45°30'15" E`, `N 45-30-15 E`, `South 2 degrees West` or `due north`. A distance is in chains, links, rods (or poles or perches) and feet, as in `1,320.50 ft` or `4 chains 10 links`.
+- **A comma with a digit directly after it** is refused, unless it directly follows a letter, as in `E,5 chains`, or marks thousands, as in `1,320`. A degree sign isn't a letter. So `E ,5 chains` and `45°,5` get 400, in a call, a range's end or a tolerance. Deeds and searches that were stored before this rule stay as they were read.
 - **A search's bearings** run clockwise from `from` to `to`, and each is an azimuth such as `355°30'` or a quadrant bearing. Its `direction` is `as_written`, which is the default, `reversed` or `either`. A result `is_reversed` if it matched from its other end.
 - **`sort`** lists any of `book`, `page`, `deed_id`, `number`, `call`, `azimuth` and `distance`, with a minus sign for descending. Results follow those fields, and a minus sign turns only the one that it's on. Results that tie on all of them, or that have no `sort`, are in ascending order of book, page, entry (`deed_id`) and course (`number`). So `sort=-book,-page` lists the latest recording first, with each deed's courses first to last.
 - **Lists** take a `limit`, and the last page's `next` as `after`. The list of abstractors isn't paged.
@@ -78,6 +79,7 @@ The numbers are those of the rules in NOTES.md. A proof sees which functions are
 - Proved for every text: a call, a range's end or a tolerance is accepted just if it fits the grammar in src/spelling.stet and src/grammar.stet, and is then read as what that says it means. No text has two meanings, and none makes a reader panic.
 - Proved: each quadrant's angle becomes the spec's azimuth, below 1,296,000, and due north is 0 on either side. Chains, rods, feet and links add up exactly, and nothing is rounded.
 - Proved: no digit or letter is dropped when a text is split into words, and a text with a broken decimal such as `45. 30` is refused.
+- Proved: a text is refused if a comma in it has a digit directly after it, unless the comma directly follows a letter from A to Z, or has a digit before it and just three after it. The grammar also refuses some of that last kind, such as `0,500`.
 - Only tested: that the grammar has the spellings that deeds use, and which reason a refusal gives.
 - Checked at run time: the database refuses an azimuth that's out of range, or a negative distance.
 

@@ -85,16 +85,17 @@ fn is_in_gap(text: Str, at: Size) -> Bool {
   (byte.is_space() or byte is ',' | '.' | ';') and not begins_number(text, at)
 }
 
-// Returns whether the gap from `start` to `end` could be a decimal point with a stray space, as in
-// "45. 30", "45, 30" or "E . 5". Such a gap is kept as a period, which no reader accepts.
+// Returns whether the gap from `start` to `end` could be a decimal point, as in "45. 30", "45, 30",
+// "E . 5" or "E ,5". Such a gap is kept as a period, which no reader accepts.
 fn may_be_decimal_point(text: Str, start: Size, end: Size) -> Bool {
   require start < end <= text.size
 
   if end == text.size or not text[end].is_digit() { return false }
   gap = text.bytes[start..end]
   before: u8 = if start == 0 { ' ' } else { text[start - 1] }
-  if before.is_letter() { return gap[1..].has('.') }  // The first may end an abbreviation.
-  gap.has('.') or (before.is_digit() and gap.has(','))
+  if before.is_digit() and gap.has(',') { return true }
+  loose = if before.is_letter() { gap[1..] } else { gap }  // The first may end a word.
+  loose.has('.') or loose.last() is some(',')
 }
 
 // Returns whether `tokens` begins with one of `words`.

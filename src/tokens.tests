@@ -15,6 +15,7 @@ expect spelled("1,320.50 ft.; 4 chains,10 links") == "#1,320.50 ft #4 chains #10
 expect spelled("E .5 chains") == "e #.5 chains"
 expect spelled(each("45. 30", "45 . 30", "45, 30", "45 ,30", "45.; 30")) == "#45 . #30"
 expect spelled("E . 5 chains") == "e . #5 chains"
+expect spelled(each("E ,5 chains", "E.,5 chains", "E,,5 chains")) == "e . #5 chains"
 expect spelled("E., 5. chs. 30. ") == "e #5 chs #30"
 expect spelled("-5") == "- #5"
 expect spelled("") == ""
