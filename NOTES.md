@@ -1,9 +1,7 @@
 # Notes
 
 ## Open questions
-- **Should more of deeds' wording be read?** `N.45°E.`, "a distance of", `45°15"` with no minutes, `½` and inches are refused, so the abstractor has to retype them.
-- **Should one caller's searches be limited?** Nothing limits how many a script saves or runs at once. On 3 million courses, 32 pages at once sorted by `call` held up a small sheet for 26 seconds. A limit for each caller would make large scripts wait or retry.
-- **Will other programs write to the tables?** It's taken that none will. If one removes a course, the deed is shown without it. Triggers would stop that, and make writes about a fifth slower.
+None.
 
 ## Rules that always hold
 1. A call is stored with the azimuth that its bearing means, from 0 up to but not including 1,296,000, and due north is 0 on either side.
@@ -25,6 +23,7 @@
 - A quadrant's angle is at most 90°. Degrees, minutes and seconds are whole, since 45.30 could mean 45°18' or 45°30'.
 - Punctuation that could be a decimal point with a stray space is refused. That's a period before a number, unless it ends a word, and a comma between two numbers. So `45. 30`, `45, 30` and `E . 5 chains` are refused, and `E. 5 chains` is 5 chains.
 - A call ends with its distance, so "to an iron pin" has to be left off. Fractions such as 1/2 are written as decimals, with a digit before the point.
+- `N.45°E.`, "a distance of", `45°15"` with no minutes, `½` and inches are refused, so the abstractor has to retype them.
 - A chain is 66 feet, a rod 16.5 and a link 0.66. A distance has each unit at most once, and may be zero.
 - A distance that isn't a whole number of hundredths of a foot, such as 12.25 rods or 120.505 feet, is refused, and never rounded.
 - A range includes both of its ends, and one that starts at its end has just that bearing. 360° is refused, since 0° to 360° would otherwise mean only north. To search every direction, leave the bearing out.

@@ -7,7 +7,7 @@ An HTTP service on Postgres for title abstractors. It stores the courses of reco
 
 | Setting | |
 |-|-|
-| `DATABASE_URL` | The database, whose tables it creates |
+| `DATABASE_URL` | The database, whose tables it creates. No other program may write to them |
 | `ADMIN_NAME`, `ADMIN_PASSWORD` | The first admin, who's added once. Starting with a new name adds another |
 | `HOST`, `PORT` | Where it listens, which is 127.0.0.1:8080 by default |
 | `HOSTS` | The host names that it answers to, once it's deployed |
@@ -69,6 +69,7 @@ Send a session's token or a script's key as a bearer token. In replies, azimuths
 - **A search's bearings** run clockwise from `from` to `to`, and each is an azimuth such as `355°30'` or a quadrant bearing. Its `direction` is `as_written`, which is the default, `reversed` or `either`. A result `is_reversed` if it matched from its other end.
 - **`sort`** lists any of `book`, `page`, `deed_id`, `number`, `call`, `azimuth` and `distance`, with a minus sign for descending. Results follow those fields, and a minus sign turns only the one that it's on. Results that tie on all of them, or that have no `sort`, are in ascending order of book, page, entry (`deed_id`) and course (`number`). So `sort=-book,-page` lists the latest recording first, with each deed's courses first to last.
 - **Lists** take a `limit`, and the last page's `next` as `after`. The list of abstractors isn't paged.
+- **There's no limit on one caller's searches,** so a script that runs many at once can slow the office down.
 - **An error** is JSON with an `error`, and the `field` if one is at fault, such as `calls[3]`.
 - **To retry a deed or a search safely,** send the same `idempotency-key` header again.
 
