@@ -133,16 +133,8 @@ proof fn groups_have_no_stray_comma(whole: [u8]) {
 
   end = whole.find_or_end(',')
   if end == whole.size { return }
-  rest = whole[end + 1..]
-  prove whole.replace(",", "") == whole[..end] + rest.replace(",", "")
-  prove whole.parts(',')[1..] == rest.parts(',')
-  groups_have_no_stray_comma(rest)
-  prove rest.find_or_end(',') == 3
-  prove rest.replace(",", "")[..3] == rest[..3]
-  prove spelling.is_before_thousands(whole, end)
-  prove every at in end + 1..whole.size {
-    if spelling.is_stray_comma(whole, at) { spelling.is_stray_comma(rest, at - end - 1) }
-  }
+  groups_have_no_stray_comma(whole[end + 1..])
+  prove spelling.is_before_thousands(whole, end)  // That leaves just the first comma.
 }
 
 pub spec fn decimal_at(decimals: [u8], at: Int) -> Int {

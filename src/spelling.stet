@@ -158,9 +158,7 @@ pub proof fn plain_keeps_stray_comma(text: [u8]) {
   require has_stray_comma(text)
   claim has_stray_comma(plain(text))
 
-  lower = text.lower_ascii()
-  prove every at in 0..text.size { is_stray_comma(text, at) == is_stray_comma(lower, at) }
-  spaces = replaced(lower, "\u{a0}", " ")
+  spaces = replaced(text.lower_ascii(), "\u{a0}", " ")
   degrees = replaced(replaced(spaces, "°", " degrees "), "º", " degrees ")
   minutes = replaced(replaced(degrees, "′", "'"), "’", "'")
   seconds = replaced(replaced(minutes, "\u{2033}", "\""), "”", "\"")
@@ -211,9 +209,5 @@ pub proof fn keeps_stray_comma(text: [u8], comma: Int, at: Int) {
   claim any piece in pieces(text, at) { is_stray(piece) }
 
   end = run_end(text, at)
-  if end <= comma {
-    keeps_stray_comma(text, comma, end)
-  } else if kind_at(text, at) is :numeral {
-    prove is_stray_comma(text[at..end], comma - at)
-  }
+  if end <= comma { keeps_stray_comma(text, comma, end) }
 }
