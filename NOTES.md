@@ -1,11 +1,13 @@
 # Notes
 
 ## Open questions
-None.
+1. Is a bearing that a call would refuse, such as `N 95 E`, `N 12.5 E` or `N 12½ E`, a "bearing with an angle" in a pasted opening, or in the rest of a course? It's taken to be one, so the course is left unread for someone to look at. `N 1/2 E`, which is usually part of a section, isn't.
+2. Should `3rd` count as 3 rods in a pasted course? It does in a call, so it does there too. That leaves `… 100 feet to 3rd Street` unread, and reads `thence N 45 E along 3rd to a pin` as 3 rods, which can't then be typed over.
+3. Should a course that ends `120 feet; and`, before the next "thence", be read? By the ticket's rules it isn't.
 
 ## Rules that always hold
 1. A call is stored with the azimuth that its bearing means, from 0 up to but not including 1,296,000, and due north is 0 on either side.
-2. A distance is stored exactly. A call that can't be read exactly is refused, and never guessed at or rounded. No call, range or tolerance is used with a comma dropped that README.md says is refused.
+2. A distance is stored exactly. A call that can't be read exactly is refused, or left unread if it was pasted, and never guessed at or rounded. No call, range or tolerance is used with a comma dropped that README.md says is refused.
 3. A search finds every course in its ranges and no other, even if it crosses north.
 4. A deed that calls my line from the other end is found.
 5. A deed is stored with all of its courses, or not at all.
@@ -15,6 +17,9 @@ None.
 9. Pages of any size and the sheet give the same courses in the same order, each once.
 10. A disabled admin or abstractor can do nothing, by any session or key.
 11. No requests, in any order or at once, leave the office without an enabled admin.
+12. A pasted deed's opening and wordings, joined in order, are exactly the text that was pasted, whatever is typed later.
+13. A course is found only by the azimuth and distance that its `call` means, and an unread one is never found.
+14. Only whoever entered a deed, or an admin, can change it, and never by a key.
 
 ## Other rules
 - The service is for one office, whose deeds are shared and whose searches are private.
@@ -22,7 +27,7 @@ None.
 - Several deeds may share a book and page. So a deed that's entered twice is stored twice, and adjoins itself.
 - A quadrant's angle is at most 90°. Degrees, minutes and seconds are whole, since 45.30 could mean 45°18' or 45°30'.
 - Punctuation that could be a decimal point with a stray space is refused. That's a period before a number, unless it ends a word, and a comma between two numbers. So `45. 30`, `45, 30` and `E . 5 chains` are refused, and `E. 5 chains` is 5 chains.
-- A call ends with its distance, so "to an iron pin" has to be left off. Fractions such as 1/2 are written as decimals, with a digit before the point.
+- A typed call ends with its distance, so "to an iron pin" has to be left off. Fractions such as 1/2 are written as decimals, with a digit before the point.
 - `N.45°E.`, "a distance of", `45°15"` with no minutes, `½` and inches are refused, so the abstractor has to retype them.
 - A chain is 66 feet, a rod 16.5 and a link 0.66. A distance has each unit at most once, and may be zero.
 - A distance that isn't a whole number of hundredths of a foot, such as 12.25 rods or 120.505 feet, is refused, and never rounded.
@@ -33,7 +38,10 @@ None.
 - With `either`, a course that matches both ways is listed once, and not as reversed.
 - Sorting by azimuth goes by the stored number, so 5° comes before 355° even in a search across north.
 - Books are found and sorted without regard to the case of A to Z, extra spaces or leading zeros, and book 9 comes before book 10. A no-break space, or any other of Unicode's, counts as a space. A page is a whole number from 1.
-- Deeds and searches aren't edited. To correct one, remove it and enter it again.
+- In a pasted description, a word is a run of letters of any alphabet, and any of Unicode's spaces is white space. A number is written in figures, which include `½`, so "twenty feet" isn't a number and a unit. Nor is `20-foot`, but `50'` is.
+- Apart from typing a call for an unread course, deeds and searches aren't edited. To correct one, remove it and enter it again.
+- A `PUT` of a call looks at the deed, then at who is asking, then at the course, and then reads the call. So another abstractor gets 403 even for a missing course.
+- `GET /deeds?unread=false` lists every deed, and no list shows an `opening`.
 - A book has up to 40 characters, a call or a search's name 200, and a deed 1 to 2,000 calls. A page has up to 500 results, or 100 items of another list.
 - A sheet shows the courses as they were at one moment. One of over 100,000 is refused with 422, and never cut short.
 - A sheet has an apostrophe before any cell that a spreadsheet would run, or any book that it would change, such as `007`, `3-4`, `MAR12` or `12 A`. Only English months count, and `112`, `12A` and `DB 12` are left as they are.
