@@ -26,7 +26,7 @@ pub fn split(text: Str) -> List<Token>? {
 }
 
 // Undoes what word processors make of the marks.
-fn respell(text: Str) -> Text {
+pub fn respell(text: Str) -> Text {
   claim result == spelling.plain(text)
 
   var plain = text.lower_ascii().replace("\u{a0}", " ")
@@ -73,7 +73,7 @@ fn split_plain(plain: Str) -> List<Token>? {
 }
 
 // A period or a comma is part of a number only if a digit follows it.
-fn is_in_number(text: Str, at: Size) -> Bool {
+pub fn is_in_number(text: Str, at: Size) -> Bool {
   byte = text.get(at) else return false
   byte.is_digit() or (byte is '.' | ',' and text.get(at + 1) is some(next) and next.is_digit())
 }
@@ -87,7 +87,7 @@ fn is_in_gap(text: Str, at: Size) -> Bool {
 
 // Returns whether the gap from `start` to `end` could be a decimal point, as in "45. 30", "45, 30",
 // "E . 5" or "E ,5". Such a gap is kept as a period, which no reader accepts.
-fn may_be_decimal_point(text: Str, start: Size, end: Size) -> Bool {
+pub fn may_be_decimal_point(text: Str, start: Size, end: Size) -> Bool {
   require start < end <= text.size
 
   if end == text.size or not text[end].is_digit() { return false }

@@ -1,0 +1,63 @@
+// Splits a deed's own text into words, and says where each one is. Unlike a call, it may have any
+// character in it.
+import unicode
+import ./tokens { Token }
+
+// A run of letters, a number or a single mark, which is spelled as it would be in a call. Its place
+// in the text is in bytes.
+pub data Word { token: Token, start: Size, end: Size }
+
+pub fn Word.is_number(self) -> Bool { @token is :number(_) }
+
+pub fn Word.is_one_of(self, names: [Str]) -> Bool {
+  @token is :word(word) and names.any(name => name == word)
+}
+
+// White space, commas, periods and semicolons are left out, unless they're part of a number.
+pub fn words_of(text: Str) -> List<Word> {
+  var words = List<Word>(), at = 0
+  while text.bytes.decode_char(at) is some((char, size)) {
+    start = at
+    at += size
+    if is_letter(char) {
+      at += unicode.split_prefix_where(text[at..], next => is_letter(next)).0.size
+      words.push(Word { token: :word(text[start..at].lower_ascii()), start, end: at })
+    } else if char != ',' and char != '/' and is_in_number(text, start) {
+      at = end_of_number(text, at)
+      words.push(Word { token: :number(text[start..at]), start, end: at })
+    } else if not (char.is_space() or char is ',' | '.' | ';') {
+      add_mark(edit words, Word { token: :word(tokens.respell("{char}").trim()), start, end: at })
+    }
+  }
+
+  words
+}
+
+// Unicode calls º a letter, but deeds use it as a degree sign.
+fn is_letter(char: Char) -> Bool { unicode.is_letter(char) and char != 'º' }
+
+// A fraction such as 1/2 or 4½ is one number, though no call accepts it.
+fn is_in_number(text: Str, at: Size) -> Bool {
+  (char, _) = text.bytes.decode_char(at) else return false
+  tokens.is_in_number(text, at)
+    or (char == '/' and text.get(at + 1) is some(next) and next.is_digit())
+    or unicode.category(char) is :decimal_number | :other_number
+}
+
+fn end_of_number(text: Str, from: Size) -> Size {
+  var at = from
+  while is_in_number(text, at) and text.bytes.decode_char(at) is some((_, size)) { at += size }
+  at
+}
+
+// Two apostrophes together mean seconds or inches, and not feet.
+fn add_mark(edit words: List<Word>, take mark: Word) {
+  if mark.is_one_of(["'"])
+      and words.last() is some(last)
+      and last.is_one_of(["'"])
+      and last.end == mark.start {
+    words[words.size - 1] = Word { token: :word("\""), start: last.start, end: mark.end }
+  } else {
+    words.push(mark)
+  }
+}
