@@ -90,9 +90,9 @@ fn tokens_of(text: Str) -> List<Token> {
 
 // ## Bearings
 
-type Point = north | east | south | west
+pub type Point = north | east | south | west
 
-fn point_of(token: Token) -> Point? {
+pub fn point_of(token: Token) -> Point? {
   claim if result is some(point) {
     grammar.compass(piece_of(token)) == some(Int(point) * 90)
   } else {
@@ -164,6 +164,10 @@ table Place | arcseconds: Int | most: Int | marks: [Str] {
   degrees   | bearings.degree | 999       | ["degrees", "degree", "deg"]
   minutes   | bearings.minute | 59        | ["'", "minutes", "minute", "min"]
   seconds   | 1               | 59        | ["\"", "seconds", "second", "sec"]
+}
+
+pub fn is_angle_mark(word: Str) -> Bool {
+  word == "-" or Place.all.any(place => place.marks.any(mark => mark == word))
 }
 
 // Reads degrees, and then any minutes and seconds. A mark may be left out, but has to be the right
