@@ -195,7 +195,7 @@ fn arcseconds_of(words: [Token]) -> Int {
 
 // ## Distances
 
-fn unit_of(word: Str) -> Unit? {
+pub fn unit_of(word: Str) -> Unit? {
   spec meant = grammar.unit(Piece { is_number: false, text: word.bytes })
   claim if result is some(unit) { meant == some(unit.hundredths) } else { meant is none }
 

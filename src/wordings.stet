@@ -1,15 +1,69 @@
-// Finds the bearings in a course's wording, as it's recorded.
+// Finds the call in a course's wording, by the rules in README.md. This only says which words are
+// the call. What they mean, and whether they're accepted, is for calls.stet to say.
+import unicode
 import ./calls
 import ./prose { Word }
+import ./tokens
 
 // The words from `first` up to but not including `end`.
 data Span { first: Size, end: Size }
+
+// Returns the bearing and the distance as they're written, or none if the course is unread.
+pub fn call_in(wording: Str) -> Text? {
+  words = prose.words_of(wording)
+  if not begins_with(words, ["thence"]) { return none }
+  (bearing, has_angle) = try bearing_in(wording, words)
+  distance = try first_distance(words, bearing.end)
+
+  before = words[..bearing.first]
+  between = words[bearing.end..distance.first]
+  after = words[distance.end..]
+  is_read = (is_lead_in(between) or (has_angle and is_along_something(between)))
+    and not follows_decimal_point(wording, words, distance.first)
+    and may_follow_distance(after)
+    and not (casts_doubt(before) or casts_doubt(between) or casts_doubt(after))
+  if not is_read { return none }
+
+  "{as_written(wording, words, bearing)} {as_written(wording, words, distance)}"
+}
+
+fn as_written(wording: Str, words: [Word], span: Span) -> Text {
+  unicode.words(wording[words[span.first].start..words[span.end - 1].end]).join(" ")
+}
+
+// ## The bearing
+
+// Returns the course's only bearing, and whether that has an angle.
+fn bearing_in(wording: Str, words: [Word]) -> (Span, Bool)? {
+  match bearings_with_angles(words) {
+    [] => {
+      at = if begins_with(words[1..], ["due"]) { 2 } else { 1 }
+      _ = try calls.point_of((try words.get(at)).token)
+      (Span { first: 1, end: at + 1 }, false)
+    }
+    [only] => {
+      due = only.first - 1
+      has_due = words[due].is_one_of(["due"]) and may_begin_bearing(wording, words, due)
+      first = if has_due { due } else { only.first }
+      if not may_begin_bearing(wording, words, first) { return none }
+      (Span { first, end: only.end }, true)
+    }
+    else => none
+  }
+}
+
+// "U.S. 40 East" is a road, so a bearing has to follow "thence" or white space.
+fn may_begin_bearing(wording: Str, words: [Word], at: Size) -> Bool {
+  (_, spaces) = unicode.split_suffix_where(wording[..words[at].start], char => char.is_space())
+  at == 1 or not spaces.is_empty()
+}
 
 pub fn has_bearing_with_angle(text: Str) -> Bool {
   not bearings_with_angles(prose.words_of(text)).is_empty()
 }
 
-// This goes by form, so that a bearing which a call would refuse, such as N 12½ E, isn't overlooked.
+// This goes by form, so that a bearing which a call would refuse, such as N 12½ E, isn't
+// overlooked.
 fn bearings_with_angles(words: [Word]) -> List<Span> {
   var found = List<Span>()
   for first, word in words {
@@ -34,4 +88,69 @@ fn is_in_angle(word: Word) -> Bool {
     :number(_) => true
     :word(name) => calls.is_angle_mark(name)
   }
+}
+
+// ## The distance
+
+// Returns the first number and unit at or after `from`, with any more that follow them.
+fn first_distance(words: [Word], from: Size) -> Span? {
+  first = from + try first_amount(words[from..])
+  var end = first + 2
+  loop {
+    next = if begins_with(words[end..], ["and"]) { end + 1 } else { end }
+    if not begins_with_amount(words[next..]) { return Span { first, end } }
+    end = next + 2
+  }
+}
+
+fn first_amount(words: [Word]) -> Size? {
+  for at in 0..words.size {
+    if begins_with_amount(words[at..]) { return at }
+  }
+
+  none
+}
+
+fn begins_with_amount(words: [Word]) -> Bool {
+  words is [number, unit, ..] and number.is_number() and is_unit(unit)
+}
+
+fn is_unit(word: Word) -> Bool {
+  word.token is :word(name) and calls.unit_of(name) is not none
+}
+
+// The call leaves out the punctuation before its distance, so its reader would never see this.
+fn follows_decimal_point(wording: Str, words: [Word], at: Size) -> Bool {
+  (start, end) = (words[at - 1].end, words[at].start)
+  start < end and tokens.may_be_decimal_point(wording, start, end)
+}
+
+// ## The words around them
+
+fn begins_with(words: [Word], phrase: [Str]) -> Bool {
+  words.size >= phrase.size and every at, name in phrase { words[at].is_one_of([name]) }
+}
+
+fn is_lead_in(words: [Word]) -> Bool {
+  rest = if begins_with(words, ["for"]) { words[1..] } else { words }
+  rest.is_empty() or (rest.size == 3 and begins_with(rest, ["a", "distance", "of"]))
+}
+
+// Without "distance of", a number or a unit here could be part of the distance, as in "along the
+// road four chains 10 links". An apostrophe, as in "Brown's", is the mark for feet but not a word.
+fn is_along_something(words: [Word]) -> Bool {
+  (begins_with(words, ["along"]) or begins_with(words, ["with"]))
+    and (begins_with(words.last_items(2), ["distance", "of"])
+      or not words.any(word => word.is_number() or (is_unit(word) and not word.is_one_of(["'"]))))
+}
+
+fn may_follow_distance(words: [Word]) -> Bool {
+  next = words.first() else return true
+  next.is_one_of(["to", "along", "with"]) or begins_with(words, ["more", "or", "less"])
+}
+
+// Returns whether the words have another distance, or speak of a curve.
+fn casts_doubt(words: [Word]) -> Bool {
+  first_amount(words) is not none
+    or words.any(word => word.is_one_of(["curve", "curving", "arc", "radius", "chord"]))
 }

@@ -18,3 +18,104 @@ test "other points of the compass aren't such a bearing" {
     each("due north", "North East", "N 45", "E 45 N", "Lots 5 E", "T 2 N, R 3 E", "N 1/2 E", "S½W½")
   expect not has_bearing_with_angle(text)
 }
+
+test call_in {
+  "thence N45E100ft"                           => "N45E 100ft"
+  "Thence;north,100'."                         => "north 100'"
+  "thence,S. 2 W., 4 chs., 10 lks., to a pin"  => "S. 2 W 4 chs., 10 lks"
+  "thence by a wall due N 5 E 1 rod"           => "due N 5 E 1 rod"
+  "thence by a wall,due N 5 E 1 rod"           => "N 5 E 1 rod"
+  "thence South with a wall, S 5 E 1 rod"      => "S 5 E 1 rod"
+  "thence\u{2003}N\u{a0} 5\r\nE\t1\u{2009}rod" => "N 5 E 1 rod"
+}
+
+test "some words may come between a bearing and its distance" {
+  bearing = each("N 5 E", "North")
+  between = each(" ", ", FOR ", "; a. distance,\nof ", " for a distance of,", ". ")
+  expect call_in("thence {bearing}{between}5 chains") == "{bearing} 5 chains"
+}
+
+test "a bearing with an angle may run along something" {
+  between = each("along", "with Smith’s (old) line,", "along Lot 7 and Mill Rd., a distance of")
+  expect call_in("thence N 5 E {between} 5 chains") == "N 5 E 5 chains"
+  expect call_in("thence North {between} 5 chains") is none
+}
+
+test "no other words may come between them" {
+  between = each(
+    "about",
+    "for about",
+    "distance of",
+    "a distance",
+    "for a distance of about",
+    "alongside",
+    "by a wall, a distance of",
+    "-",
+    "7",
+    "along Mill Rd",
+    "along Lot ½ and",
+    "along a 50 foot road, a distance of",
+  )
+  expect call_in("thence N 5 E {between} 5 chains") is none
+}
+
+test "what could be a decimal point can't come just before the distance" {
+  lead_in = each("E", "E a distance of", "E along the wall", "E along the (wall)")
+  expect call_in("thence N 5 {lead_in}{each(" ,", ".,", " . ", ",,", "\u{a0},")}5 chains") is none
+}
+
+expect call_in("thence N 5 E along the (wall){each(",", ". ")}5 chains") is none
+
+// The period stays in the call, which is then refused.
+expect call_in("thence N 5 E a distance of.5 chains") == "N 5 E .5 chains"
+
+test "some words may follow the distance" {
+  after = each(
+    "; ",
+    " TO a 5/8'' rod",
+    ", along Lot 7",
+    " with a 20-foot alley",
+    ", more, or less",
+    " to the North line of the S 1/2 W 1/2",
+    " to the arch at Curvey's",
+  )
+  expect call_in("thence N 5 E 5 chains{after}") == "N 5 E 5 chains"
+}
+
+test "no other words may follow it" {
+  after = each(" toward a pin", " more", " and", " 10", " and 3 hands", ` 6" to a pin`, ")", "±")
+  expect call_in("thence N 5 E 5 chains{after}") is none
+}
+
+test "another bearing, another distance or a curve leaves a course unread, wherever it is" {
+  other = each(
+    "(N 4 E)",
+    "S 4½ W",
+    "20 feet",
+    "20'",
+    "4½ chs",
+    "CURVE",
+    "curving",
+    "arc",
+    "radius",
+    "chord",
+  )
+  wording = each(
+    "thence by {other} then N 5 E 5 chains",
+    "thence N 5 E along {other}, a distance of 5 chains",
+    "thence N 5 E 5 chains to {other}",
+    "thence North 5 chains to {other}",
+  )
+  expect call_in(wording) is none
+  expect call_in(wording.replace(other, "it")) is not none
+}
+
+test "a course needs its thence, its bearing and its distance, in that order" {
+  wording =
+    each("", "N 5 E 5 chains", "thence", "thence due", "thence N 5 E", "thence 5 chains N 5 E")
+  expect call_in(wording) is none
+}
+
+test "no text makes it panic" (before: Text, between: Text, after: Text) {
+  _ = call_in("thence {before} {each("N 5 E", "N")}{between}5 chains{after}")
+}
