@@ -39,6 +39,7 @@
 - Sorting by azimuth goes by the stored number, so 5° comes before 355° even in a search across north.
 - Books are found and sorted without regard to the case of A to Z, extra spaces or leading zeros, and book 9 comes before book 10. A no-break space, or any other of Unicode's, counts as a space. A page is a whole number from 1.
 - In a pasted description, a word is a run of letters of any alphabet, and any of Unicode's spaces is white space. A number is written in figures, which include `½`, so "twenty feet" isn't a number and a unit. Nor is `20-foot`, but `50'` is.
+- A description that has a NUL character is refused, since it couldn't be stored as it is.
 - Apart from typing a call for an unread course, deeds and searches aren't edited. To correct one, remove it and enter it again.
 - A `PUT` of a call looks at the deed, then at who is asking, then at the course, and then reads the call. So another abstractor gets 403 even for a missing course.
 - `GET /deeds?unread=false` lists every deed, and no list shows an `opening`.

@@ -41,7 +41,7 @@ pub type Deeds {}
 
 Deeds is tables.Shared {
   name = "deed"
-  fixed = ["entered_by"]
+  fixed = ["entered_by", "opening"]
 }
 
 pub Deeds is row_ids.Table {
@@ -55,6 +55,7 @@ Courses is tables.OfParent {
   Parent = Deeds
   name = "course"
   parent_column = "deed_id"
+  fixed = ["deed_id", "number", "wording"]
 }
 
 pub fn deeds() -> sql.Rows<Deeds> {

@@ -22,7 +22,8 @@ pub fn add_routes(edit router: http.Router<Text>) {
 // Two surveys of one line seldom agree exactly.
 data Tolerances is http.Query { bearing_within: Text = "0", distance_within: Text = "0 feet" }
 
-data Line is Row { azimuth: Azimuth, distance: Distance }
+// An unread course has neither.
+data Line is Row { azimuth: Azimuth?, distance: Distance? }
 
 fn lookup(deed_id: Int, number: Int, tolerances: Tolerances, order: Order) -> Lookup {
   claim if succeeds {
@@ -32,9 +33,11 @@ fn lookup(deed_id: Int, number: Int, tolerances: Tolerances, order: Order) -> Lo
   // The line is the one that the database returned, and the tolerances are what their texts mean.
   claim if succeeds {
     any db.one<Line>(_) returned some(line) {
-      grammar.angle_in(tolerances.bearing_within) is some(angle)
+      line.azimuth is some(azimuth)
+        and line.distance is some(distance)
+        and grammar.angle_in(tolerances.bearing_within) is some(angle)
         and grammar.distance_in(tolerances.distance_within) is some(length)
-        and result.criteria == criteria.same_line(line.azimuth, line.distance, angle, length)
+        and result.criteria == criteria.same_line(azimuth, distance, angle, length)
     }
   }
 
@@ -49,8 +52,11 @@ fn lookup(deed_id: Int, number: Int, tolerances: Tolerances, order: Order) -> Lo
   line = error.found(
     db.one<Line>("select * from {access.courses()} where deed_id = {deed_id} and number = {number}")
   )
+  (some(azimuth), some(distance)) = (line.azimuth, line.distance)
+    else fail error.conflict("this course is unread, so it needs a call first", code: "unread")
+
   Lookup {
-    criteria: criteria.same_line(line.azimuth, line.distance, angle, length),
+    criteria: criteria.same_line(azimuth, distance, angle, length),
     order,
     except_deed: deed_id,
   }

@@ -82,5 +82,23 @@ pub Migrations is db.Schema {
         where book_key ~ '[^ -~]'
         """,
     ).ignorable(),
+    // Only a pasted deed has an opening and wordings.
+    db.step("add_deed_opening", "alter table deed add column opening text"),
+    db.step(
+      "add_course_wording",
+      """
+        alter table course
+          add column wording text,
+          add column is_typed boolean not null default false,
+          alter column call drop not null,
+          alter column azimuth drop not null,
+          alter column distance drop not null,
+          add constraint read_or_unread check (
+            num_nulls(call, azimuth, distance) = 0
+            or (num_nulls(call, azimuth, distance) = 3 and wording is not null and not is_typed)
+          ) not valid
+        """,
+    ),
+    db.step("validate_read_or_unread", "alter table course validate constraint read_or_unread"),
   ]
 }

@@ -11,9 +11,8 @@ import server/verbs { Verbs }
 import ./access { Deeds }
 import ./bearings { Azimuth }
 import ./books { Book }
-import ./calls
+import ./courses { CallText, Contents, Course }
 import ./distances { Distance }
-import ./grammar
 
 pub fn add_read_routes(edit router: http.Router<Text>) {
   router.read("GET /deeds", list_deeds)
@@ -23,77 +22,110 @@ pub fn add_read_routes(edit router: http.Router<Text>) {
 pub fn add_write_routes(edit router: http.Router<Text>) {
   router.change("DELETE /deeds/:id", remove_deed)
 
-  // There's room for the longest calls, even if every character is escaped.
+  // There's room for the longest calls or description, even if every character is escaped.
   router.with(http.Options { max_body: 3_000_000, cpu: 2s }, group => {
     group.change("POST /deeds", add_deed)
   })
 }
 
 type PageNumber = Int where 1 <= it
-type CallText = Text where it.char_count() <= 200
-type CallTexts = List<CallText> where 1 <= it.size <= 2_000
+type CallTexts = List<CallText> where 1 <= it.size <= courses.max_courses
 
-data NewDeed is Json { book: Book, page: PageNumber, calls: CallTexts }
+// Postgres can't store a NUL.
+type Description = Text
+  where it.char_count() <= 200_000 and not it.has(0),
+    "can have up to 200,000 characters, and no NUL"
 
-// Courses are numbered from 1, in the deed's order.
-data Course is Json, Row { number: Int, call: Text, azimuth: Azimuth, distance: Distance }
+data NewDeed is Json {
+  book: Book,
+  page: PageNumber,
+  calls: CallTexts? = none,
+  description: Description? = none,
+}
 
-// A deed without its courses. `book_key` is only read to page by.
+// A deed as it's listed. `book_key` is only read to page by.
 data Heading is Row { id: Id<Deeds>, book: Text, page: Int, entered_by: Text, book_key: Text = "" }
 Heading is Json { skip book_key }
 
-data Deed is Json { id: Id<Deeds>, book: Text, page: Int, entered_by: Text, courses: List<Course> }
+data Stored is Row { heading: Heading, opening: Text? }
+
+// A deed that was entered by its calls is shown without `opening`, `wording` and `is_typed`.
+data Deed is Json {
+  id: Id<Deeds>,
+  book: Text,
+  page: Int,
+  entered_by: Text,
+  opening: Text?,
+  courses: List<ShownCourse>,
+}
+
 Deed is row_ids.Searchable { skip courses }
 
-fn Heading.with_courses(self, take courses: List<Course>) -> Deed {
-  Deed { id: @id, book: @book, page: @page, entered_by: @entered_by, courses }
+data ShownCourse {
+  number: Int,
+  call: Text?,
+  azimuth: Azimuth?,
+  distance: Distance?,
+  wording: Text??,
+  is_typed: Bool??,
 }
 
-spec fn Course.is_read_from(self, text: Str, at: Int) -> Bool {
-  @number == at + 1
-    and @call == text
-    and any cut: Size { grammar.means(text, cut, @azimuth, @distance) }
+ShownCourse is Json { writes_null = true }
+
+fn shown(course: Course) -> ShownCourse {
+  is_pasted = course.wording is not none
+  ShownCourse {
+    number: course.number,
+    call: course.call,
+    azimuth: course.azimuth,
+    distance: course.distance,
+    wording: if is_pasted { some(course.wording) } else { none },
+    is_typed: if is_pasted { some(course.is_typed) } else { none },
+  }
 }
 
-fn read_courses(texts: [CallText]) -> List<Course> {
-  claim succeeds == every text in texts { calls.read_call(text) succeeds }
-  claim if succeeds {
-    result.size == texts.size and every at, course in result { course.is_read_from(texts[at], at) }
+fn Stored.with_courses(self, rows: [Course]) -> Deed {
+  Deed {
+    id: @heading.id,
+    book: @heading.book,
+    page: @heading.page,
+    entered_by: @heading.entered_by,
+    opening: @opening,
+    courses: rows.map(course => shown(course)),
   }
+}
 
-  var courses = List<Course>()
-  for at, text in texts {
-    call = calls.read_call(text) catch refusal { fail refusal.in_field("calls[{at}]") }
-    courses.push(Course {
-      number: at + 1,
-      call: text,
-      azimuth: call.azimuth,
-      distance: call.distance,
-    })
+fn NewDeed.read(self) -> Contents {
+  claim if (@calls is none) == (@description is none) { fails }
+  claim if succeeds and @calls is some(texts) { result == courses.read_calls(texts) }
+  claim if succeeds and @description is some(text) { result == courses.read_description(text) }
+
+  match (@calls, @description) {
+    (some(texts), none) => courses.read_calls(texts)
+    (none, some(text)) => courses.read_description(text)
+    else => fail error.with_field(error.bad_request("send either these or a description"), "calls")
   }
-
-  courses
 }
 
 fn add_deed(caller: SignedIn<Text>, edit tx: Tx, new: NewDeed) -> Created<Deed> {
-  // Nothing is written until every call has been read, and success means that all were inserted.
-  claim before Db.write { read_courses(new.calls) returned _ }
+  // Nothing is written until every course has been read, and success means that all were inserted.
+  claim before Db.write { NewDeed.read(new) returned _ }
   claim before Tx.insert_all<access.Courses, sql.OneOwner, Course>(_, _, items, _) {
-    items == read_courses(new.calls)
+    items == new.read().courses
   }
 
   claim if succeeds { Tx.insert_all returned _ and Tx.insert_all.calls.size == 1 }
   claim never uses Db.write except [Tx.execute_one, Tx.insert_all]
   claim Tx.execute_one.calls.size <= 1
 
-  courses = read_courses(new.calls)
-  heading = row.required(tx.execute_one<Heading>("""
-    insert into {access.own_deeds(caller)} (book, book_key, page, entered_by)
-    values ({new.book}, {books.key_of(new.book)}, {new.page}, {caller.id})
+  contents = new.read()
+  stored = row.required(tx.execute_one<Stored>("""
+    insert into {access.own_deeds(caller)} (book, book_key, page, entered_by, opening)
+    values ({new.book}, {books.key_of(new.book)}, {new.page}, {caller.id}, {contents.opening})
     returning *
     """))
-  _ = tx.insert_all(access.own_courses(caller, heading.id), courses)
-  Created(heading.with_courses(courses))
+  _ = tx.insert_all(access.own_courses(caller, stored.heading.id), contents.courses)
+  Created(stored.with_courses(contents.courses))
 }
 
 data Place is http.Query { book: Book? = none, page: PageNumber? = none }
@@ -106,8 +138,8 @@ fn list_deeds(_: SignedIn<Text>, place: Place, paging: owned.Wanted<100>) -> Pag
 }
 
 fn show_deed(_: SignedIn<Text>, edit tx: Tx, id: Id<Deeds>) -> Deed {
-  heading = error.found(tx.find<Heading>(access.deeds(), id))
-  heading.with_courses(
+  stored = error.found(tx.find<Stored>(access.deeds(), id))
+  stored.with_courses(
     tx.all<Course>("select * from {access.courses()} where deed_id = {id} order by number")
   )
 }

@@ -810,6 +810,147 @@ test "adjoiners from the latest recording back keep each deed's courses in order
   })
 }
 
+// ## Pasted deeds
+
+fn paste(client: TestClient, book: Str, page: Int, description: Str) -> Reply {
+  client.post(
+    "/deeds",
+    json.object().text("book", book).int("page", page).text("description", description).finish(),
+  )
+}
+
+const anns_description: Text = "Beginning at a stone; "
+  + `thence along Smith's line N 45°30' E, a distance of 120.50 feet to a 1/2" iron rod; `
+  + "THENCE with a curve to the right, chord S 10 E 200 feet; "
+  + "Thence S 2 W along the road 4 chains 10 links, more or less; "
+  + "thence West 330 feet to the beginning, containing 1.5 acres."
+
+// Ann pastes deed 1, whose course 2 is unread, and Bob enters deed 2 by its calls.
+fn set_up_neighbors() -> (TestClient, TestClient) {
+  (ann, bob) = (add_abstractor("ann"), add_abstractor("bob"))
+  expect paste(ann, "12", 40, anns_description).status() == 201
+  expect enter(bob, "13", 1, ["N 10 W 200 feet", "N 2 E 270.60 feet"]).status() == 201
+  (ann, bob)
+}
+
+// Returns a field of each of a deed's courses, as JSON.
+fn of_courses(deed: Reply, field: Str) -> Text {
+  List.filled_by(deed.int_at("courses.size"), at => deed.json_at("courses.{at}.{field}")).join(" ")
+}
+
+fn rejoined(deed: Reply) -> Text {
+  wordings = List.filled_by(deed.int_at("courses.size"), at => deed.text_at("courses.{at}.wording"))
+  deed.text_at("opening") + wordings.join("")
+}
+
+test "a pasted deed is stored with its wordings, and the courses that could be read" {
+  with_server(() => {
+    ann = add_abstractor("ann")
+    deed = paste(ann, "12", 40, anns_description)
+    expect deed.status() == 201 and deed.text_at("opening") == "Beginning at a stone; "
+    expect deed.json_at("courses.1")
+      == `{"number":2,"call":null,"azimuth":null,"distance":null,`
+        + `"wording":"THENCE with a curve to the right, chord S 10 E 200 feet; ","is_typed":false}`
+    expect of_courses(deed, "call")
+      == `"N 45°30' E 120.50 feet" null "S 2 W 4 chains 10 links" "West 330 feet"`
+    expect of_courses(deed, "azimuth") == "163800 null 655200 972000"
+    expect of_courses(deed, "distance") == "12050 null 27060 33000"
+    expect of_courses(deed, "is_typed") == "false false false false"
+    expect rejoined(deed) == anns_description
+    expect ann.get("/deeds/1").body == deed.body
+  })
+}
+
+test "odd characters and an empty opening come back as they were pasted" {
+  with_server(() => {
+    admin = logged_in("admin")
+    for text in [
+      "thence",
+      "\u{feff} \r\nthence \\N 'e\u{301}\" \{NULL},\t\u{1}\u{1f4d5}thence\n ",
+    ] {
+      id = paste(admin, "1", 1, text).int_at("id")
+      expect rejoined(admin.get("/deeds/{id}")) == text
+    }
+  })
+}
+
+test "a deed needs either its calls or a description with a thence, or nothing is stored" {
+  with_server(() => {
+    ann = add_abstractor("ann")
+    for text in [
+      "thence N 1 E 1 foot; ".repeat(2_001),
+      "N 45 E 120 feet",
+      "",
+      "thence".pad_end(200_001),
+      "thence \u{0}",
+    ] {
+      refused = paste(ann, "1", 1, text)
+      expect refused.status() == 400 and refused.text_at("field") == "description"
+    }
+
+    for rest in ["", `,"calls":["N 1 foot"],"description":"thence N 1 foot"`] {
+      expect ann.post("/deeds", `{"book":"1","page":1` + rest + "}").status() == 400
+    }
+
+    expect count_rows() == [["0", "0"]]
+  })
+}
+
+test "a pasted deed's courses are found like any other, unless they're unread" {
+  with_server(() => {
+    (_, bob) = set_up_neighbors()
+    path = "{save(bob, `{"name":"all"}`)}/courses"
+    expect_order(bob, path, "", "A1 A3 A4 B1 B2")
+    expect_order(bob, path, "-call", "A4 A3 A1 B2 B1")
+    expect all_of(bob, "{path}?limit=100", "number") == ["1", "3", "4", "1", "2"]
+
+    expect_order(bob, "/deeds/2/courses/2/adjoiners", "", "A3")
+    expect all_of(bob, "/deeds/2/courses/2/adjoiners", "is_reversed") == ["true"]
+    expect_order(bob, "/deeds/2/courses/1/adjoiners", "", "")
+    for route in ["adjoiners", "adjoiners.csv"] {
+      expect bob.get("/deeds/1/courses/2/{route}").status() == 409
+    }
+  })
+}
+
+test "the database refuses a course that's partly read, or unread with no wording" {
+  with_server(() => {
+    _ = set_up_neighbors()
+    expect not is_committed("update course set azimuth = 0 where call is null")
+    expect not is_committed("update course set is_typed = true where call is null")
+    expect not is_committed("update course set call = null where deed_id = 1")
+    expect not is_committed("update course set call = null, azimuth = null, distance = null")
+    expect is_committed(
+      "update course set call = null, azimuth = null, distance = null where deed_id = 1"
+    )
+  })
+}
+
+test "a deed from before pasting is shown as it was, and so is a new one with calls" {
+  inserts: [Sql] = [
+    """
+      insert into st_member (id, name, login_name, stamp) values ('old', 'old', 'old', '');
+      insert into deed (book, book_key, page, entered_by) values ('1', '011', 1, 'old');
+      insert into course values (1, 1, 'N 1 foot', 0, 100)
+      """,
+  ]
+  test_db.run(
+    main,
+    database.Migrations.steps[..10],
+    settings: first_admin,
+    inserts: inserts,
+    () => {
+      admin = logged_in("admin")
+      old_deed = `{"id":1,"book":"1","page":1,"entered_by":"old",`
+        + `"courses":[{"number":1,"call":"N 1 foot","azimuth":0,"distance":100}]}`
+      expect admin.get("/deeds/1").body == old_deed
+      expect enter(admin, "1", 1, ["N 1 foot"]).body
+        == old_deed.replace(`"id":1`, `"id":2`).replace("old", id_of("admin"))
+      expect_order(admin, "/deeds/2/courses/1/adjoiners", "", "A1")
+    },
+  )
+}
+
 // ## Scripts' keys
 
 fn add_key(client: TestClient, password: Str) -> Reply {
@@ -921,6 +1062,7 @@ fn set_up_abstractor(name: Str) -> Customer {
     _ = abstractor.get("{path}/courses?sort=page")
   }
 
+  _ = paste(abstractor, "12", 3, "At {name}'s oak; thence N 1 foot; thence down the creek")
   script = script_with(add_key(abstractor, "{name}'s password"))
   Customer {
     people: [abstractor, script],

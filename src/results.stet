@@ -42,10 +42,12 @@ fn key_of_book(book: filters.Value) -> filters.Value {
   if book is :text(name) { :text(books.key_of(name)) } else { book }
 }
 
+// An unread course has no call, and is never found.
 fn courses_table() -> db_query.Table {
   rows: sql.Rows<Searchable> = """
     select course.*, deed.book, deed.book_key, deed.page
     from {access.courses()} join {access.deeds()} on deed.id = course.deed_id
+    where course.call is not null
     """
   db_query.table(
     rows,
