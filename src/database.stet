@@ -100,5 +100,9 @@ pub Migrations is db.Schema {
         """,
     ),
     db.step("validate_read_or_unread", "alter table course validate constraint read_or_unread"),
+    db.step(
+      "index_unread_courses",
+      "create index concurrently if not exists course_unread on course (deed_id) where call is null",
+    ),
   ]
 }

@@ -128,12 +128,17 @@ fn add_deed(caller: SignedIn<Text>, edit tx: Tx, new: NewDeed) -> Created<Deed> 
   Created(stored.with_courses(contents.courses))
 }
 
-data Place is http.Query { book: Book? = none, page: PageNumber? = none }
+data Listing is http.Query { book: Book? = none, page: PageNumber? = none, unread: Bool? = none }
 
-fn list_deeds(_: SignedIn<Text>, place: Place, paging: owned.Wanted<100>) -> Page<Heading> {
+fn list_deeds(_: SignedIn<Text>, listing: Listing, paging: owned.Wanted<100>) -> Page<Heading> {
   var rows = access.deeds()
-  if place.book is some(book) { rows = rows.where("book_key = {books.key_of(book)}") }
-  if place.page is some(page) { rows = rows.where("page = {page}") }
+  if listing.book is some(book) { rows = rows.where("book_key = {books.key_of(book)}") }
+  if listing.page is some(page) { rows = rows.where("page = {page}") }
+  if listing.unread is some(true) {
+    rows =
+      rows.where("id in (select course.deed_id from {access.courses()} where course.call is null)")
+  }
+
   db.page<Heading>(rows, "book_key, page, id", paging.page())
 }
 

@@ -913,6 +913,23 @@ test "a pasted deed's courses are found like any other, unless they're unread" {
   })
 }
 
+test "the deeds that have an unread course are listed, by book, page and pages" {
+  with_server(() => {
+    (ann, bob) = set_up_neighbors()
+    expect all_of(bob, "/deeds?unread=true", "id") == ["1"]
+    expect all_of(bob, "/deeds?unread=true&book=13", "id") == []
+
+    _ = paste(ann, "12", 40, "thence N 1 foot")
+    _ = paste(bob, "12", 7, "thence up; thence down")
+    _ = paste(ann, "9", 40, "thence up")
+    expect all_of(bob, "/deeds?unread=true&limit=1", "id") == ["5", "4", "1"]
+    expect all_of(bob, "/deeds?unread=true&book=12", "id") == ["4", "1"]
+    expect all_of(bob, "/deeds?unread=true&page=40", "id") == ["5", "1"]
+    expect all_of(bob, "/deeds?unread=false", "id") == ["5", "4", "1", "3", "2"]
+    expect not bob.get("/deeds").contains("opening")
+  })
+}
+
 test "the database refuses a course that's partly read, or unread with no wording" {
   with_server(() => {
     _ = set_up_neighbors()
