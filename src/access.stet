@@ -74,13 +74,24 @@ pub fn own_courses(caller: SignedIn<Text>, deed_id: row_ids.Id<Deeds>) -> sql.Wr
   Courses.under(own_deeds(caller).as_parents()).writable().under_parent(deed_id)
 }
 
-// An admin may remove anyone's deed.
-pub fn removable_deeds(user: MaybeStaff<Text>) -> sql.Writable<Deeds, sql.Everyone> {
+// An admin may remove anyone's deed, or type a call for it.
+pub fn changeable_deeds(user: MaybeStaff<Text>) -> sql.Writable<Deeds, sql.Everyone> {
   claim if user.staff is none {
     any own_deeds(caller) returned rows { caller.id == user.caller.id and identical(result, rows) }
   }
 
   if user.staff is none { own_deeds(user.caller) } else { Deeds.rows() }
+}
+
+pub fn changeable_courses(
+  user: MaybeStaff<Text>,
+  deed_id: row_ids.Id<Deeds>,
+) -> sql.Writable<Courses> {
+  claim never uses tables.Shared.rows except [changeable_deeds]
+  claim never uses own_deeds except [changeable_deeds]
+  claim before changeable_deeds(asking) { identical(asking, user) }
+
+  Courses.under(changeable_deeds(user).as_parents()).writable().under_parent(deed_id)
 }
 
 // ## Searches

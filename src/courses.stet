@@ -14,7 +14,7 @@ pub const max_courses = 2_000
 
 // Courses are numbered from 1, in the deed's order. Only a pasted one has a wording, and if that's
 // unread it has no call, azimuth or distance.
-pub data Course is Row {
+pub data Course {
   number: Int,
   call: Text? = none,
   azimuth: Azimuth? = none,
@@ -22,6 +22,8 @@ pub data Course is Row {
   wording: Text? = none,
   is_typed: Bool = false,
 }
+
+pub Course is Row { keyed_by = ["number"] }
 
 // What a deed says. Only a pasted one has an opening.
 pub data Contents { opening: Text?, courses: List<Course> }
@@ -50,6 +52,25 @@ fn Course.with_call(self, text: Str) -> Course {
 
   call = calls.read_call(text)
   Course { ..copy self, call: text, azimuth: call.azimuth, distance: call.distance }
+}
+
+// Returns the course with a call that someone has typed for it.
+pub fn Course.typed(self, text: CallText) -> Course {
+  claim succeeds == ((@call is none or @is_typed) and calls.read_call(text) succeeds)
+  claim if succeeds {
+    result.is_read_from(text)
+      and result.is_typed
+      and result.number == @number
+      and result.wording == @wording
+  }
+
+  if @call is not none and not @is_typed {
+    fail error.conflict("only an unread or a typed course takes a call", code: "already_read")
+  }
+
+  Course { ..copy self, is_typed: true }.with_call(text) catch refusal {
+    fail refusal.in_field("call")
+  }
 }
 
 pub fn read_calls(texts: [CallText]) -> Contents {

@@ -1,4 +1,4 @@
-// The routes that enter, show and remove deeds.
+// The routes that enter, show and remove deeds, and type calls for their unread courses.
 import error
 import json { Json }
 import sql { Row }
@@ -21,6 +21,7 @@ pub fn add_read_routes(edit router: http.Router<Text>) {
 
 pub fn add_write_routes(edit router: http.Router<Text>) {
   router.change("DELETE /deeds/:id", remove_deed)
+  router.change("PUT /deeds/:id/courses/:number", type_call)
 
   // There's room for the longest calls or description, even if every character is escaped.
   router.with(http.Options { max_body: 3_000_000, cpu: 2s }, group => {
@@ -149,10 +150,43 @@ fn show_deed(_: SignedIn<Text>, edit tx: Tx, id: Id<Deeds>) -> Deed {
   )
 }
 
+data Typed is Json { call: CallText }
+
+fn type_call(
+  user: MaybeStaff<Text>,
+  edit tx: Tx,
+  id: Id<Deeds>,
+  number: Int,
+  typed: Typed,
+) -> Deed {
+  // It only saves the course that it fetched, with the typed call, among those that the caller may
+  // change.
+  claim never uses Db.write except [Tx.save]
+  claim if succeeds { Tx.save returned _ }
+  claim before Tx.save<access.Courses, sql.OneOwner, Course>(_, rows, fetched, saved) {
+    Tx.one<Course>(_, _) returned some(fetched)
+      and saved == fetched.typed(typed.call)
+      and any access.changeable_courses(asking, deed_id) returned allowed {
+        identical(asking, user) and deed_id == id and identical(rows, allowed)
+      }
+  }
+
+  _ = error.found(tx.find<Heading>(access.deeds(), id))
+  if tx.find<Heading>(access.changeable_deeds(user), id) is none {
+    fail error.forbidden("only an admin can change someone else's deed")
+  }
+
+  course = error.found(
+    tx.one<Course>("select * from {access.courses()} where deed_id = {id} and number = {number}")
+  )
+  tx.save(access.changeable_courses(user, id), course, course.typed(typed.call))
+  show_deed(user.caller, edit tx, id)
+}
+
 fn remove_deed(user: MaybeStaff<Text>, edit tx: Tx, id: Id<Deeds>) {
   _ = error.found(tx.find<Heading>(access.deeds(), id))
   removed =
-    tx.execute_one<Int>("delete from {access.removable_deeds(user)} where id = {id} returning id")
+    tx.execute_one<Int>("delete from {access.changeable_deeds(user)} where id = {id} returning id")
   if removed is none {
     fail error.forbidden("only an admin can remove someone else's deed")
   }

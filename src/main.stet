@@ -27,6 +27,7 @@ claim never uses http.Router.with except [add_session_routes, add_script_routes]
 // These are the app's only writes, apart from what the library does for accounts and keys.
 claim never uses Db.write except [
   deeds.add_deed,
+  deeds.type_call,
   deeds.remove_deed,
   searches.add_search,
   searches.remove_search,
@@ -36,20 +37,27 @@ claim never uses Db.write except [
 claim never uses members.allowed_by_app except [access.permission_over]
 claim never uses members.disable except [accounts.disable]
 
-// Courses are only written with their deed. The database removes them with it.
-claim never uses tables.OfParent.under except [access.courses, access.own_courses]
+// Courses are only written with their deed, or when a call is typed. The database removes them with
+// their deed.
+claim never uses tables.OfParent.under except [
+  access.courses,
+  access.own_courses,
+  access.changeable_courses,
+]
+
 claim never uses tables.OfParent.whole
-claim never uses tables.Under.writable except [access.own_courses]
+claim never uses tables.Under.writable except [access.own_courses, access.changeable_courses]
 claim never uses tables.Under.by_anyone
 claim never uses tables.Under.mine
 claim never uses access.own_courses except [deeds.add_deed]
+claim never uses access.changeable_courses except [deeds.type_call]
 
-// Of these, only `removable_deeds` can change someone else's deed.
+// Of these, only `changeable_deeds` can change someone else's deed.
 claim never uses tables.Shared.rows except [
   access.deeds,
   access.courses,
   access.own_deeds,
-  access.removable_deeds,
+  access.changeable_deeds,
 ]
 
 claim never uses tables.Shared.whole except [access.Deeds.column]
@@ -83,7 +91,7 @@ fn add_script_routes(edit router: http.Router<Text>) {
 
   claim never uses Db.write except [searches.add_search, searches.remove_search]
   claim never uses access.own_deeds
-  claim never uses access.removable_deeds
+  claim never uses access.changeable_deeds
   claim never uses api_keys_sql.add
 
   router.with(access.accepts_keys, group => {

@@ -547,6 +547,8 @@ test "nobody else can tell that a search was saved, even from the ids and pages 
       () => ann.post("/searches", north_lines),
     )
     for _ in 0..2 { _ = save(bo, `{"name":"after"}`) }
+    id = paste(bo, "1", 2, "thence down the creek").int_at("id")
+    for client in [bo, script, admin, anonymous()] { _ = type_in(client, id, 1, "N 320 feet") }
     worlds.also_get(["/searches?limit=2"])
   })
 }
@@ -968,6 +970,93 @@ test "a deed from before pasting is shown as it was, and so is a new one with ca
   )
 }
 
+// ## Typed calls
+
+fn type_in(client: TestClient, deed_id: Int, number: Int, call: Str) -> Reply {
+  client.put("/deeds/{deed_id}/courses/{number}", json.object().text("call", call).finish())
+}
+
+const chord: Str = "S 10 E 200 feet"
+
+test "a call is refused from the wrong person, for the wrong course or if it can't be read" {
+  with_server(() => {
+    (ann, bob) = set_up_neighbors()
+    before = test_db.rows("select * from course order by deed_id, number")
+    expect type_in(bob, 1, 2, chord).status() == 403
+    expect type_in(script_with(add_key(ann, "ann's password")), 1, 2, chord).status() == 401
+    expect type_in(anonymous(), 1, 2, chord).status() == 401
+    expect type_in(ann, 1, 1, chord).status() == 409 and type_in(bob, 2, 1, chord).status() == 409
+    expect type_in(ann, 1, 5, chord).status() == 404 and type_in(ann, 3, 1, chord).status() == 404
+    for call in ["S 10 E 12.25 rods", "S 10 E ,5 chains", "{chord} to a pin", chord.pad_end(201)] {
+      refused = type_in(ann, 1, 2, call)
+      expect refused.status() == 400 and refused.text_at("field") == "call"
+    }
+
+    expect test_db.rows("select * from course order by deed_id, number") == before
+  })
+}
+
+test "a typed call makes its course findable, and an admin can correct it" {
+  with_server(() => {
+    (ann, bob) = set_up_neighbors()
+    adjoiners = "/deeds/2/courses/1/adjoiners"
+    typed = type_in(ann, 1, 2, "S 10 W 200 feet")
+    expect typed.status() == 200 and rejoined(typed) == anns_description
+    expect of_courses(typed, "azimuth") == "163800 684000 655200 972000"
+    expect of_courses(typed, "distance") == "12050 20000 27060 33000"
+    expect of_courses(typed, "is_typed") == "false true false false"
+    expect all_of(bob, "/deeds?unread=true", "id") == [] and all_of(bob, adjoiners, "call") == []
+
+    corrected = type_in(logged_in("admin"), 1, 2, chord)
+    expect corrected.body == typed.body.replace("684000", "612000").replace("S 10 W", "S 10 E")
+    for _ in 0..2 {
+      expect bob.get("/deeds/1").body == corrected.body
+      expect all_of(bob, "/deeds?unread=true", "id") == []
+      expect_order(bob, adjoiners, "", "A2")
+      expect all_of(bob, adjoiners, "is_reversed") == ["true"]
+      expect_order(bob, "/deeds/1/courses/2/adjoiners", "", "B1")
+      kill()
+      start([])
+    }
+  })
+}
+
+test "a typed call changes just its own course, even among identical deeds" {
+  with_server(() => {
+    ann = add_abstractor("ann")
+    for _ in 0..2 { _ = paste(ann, "1", 1, "N 1 E 1 rod; thence up") }
+    expect type_in(if each(true, false) { ann } else { logged_in("admin") }, 2, 1, chord).status()
+      == 200
+    expect test_db.rows("select deed_id, number from course where call is not null") == [["2", "1"]]
+    expect all_of(ann, "/deeds?unread=true", "id") == ["1", "2"]
+  })
+}
+
+test "calls that are typed at the same moment are never mixed, and don't outlive their deed" {
+  set_time_limit(5m)
+  with_server(() => {
+    (ann, _) = set_up_neighbors()
+    (admin, is_removed) = (logged_in("admin"), each(false, true))
+    statuses = simulate(only: [], () => tasks.map_index(if is_removed { 3 } else { 2 }, at => {
+      match at {
+        0 => type_in(ann, 1, 2, "N 1 E 1 foot").status()
+        1 => type_in(admin, 1, 2, "N 2 E 2 feet").status()
+        else => ann.delete("/deeds/1").status()
+      }
+    }))
+
+    rows =
+      test_db.rows("select call, azimuth, distance from course where deed_id = 1 and number = 2")
+    if is_removed {
+      expect statuses[..2].all(status => status is 200 | 404) and statuses[2] == 204
+      expect rows.is_empty()
+    } else {
+      expect statuses == [200, 200]
+      expect rows == [["N 1 E 1 foot", "3600", "100"]] or rows == [["N 2 E 2 feet", "7200", "200"]]
+    }
+  })
+}
+
 // ## Scripts' keys
 
 fn add_key(client: TestClient, password: Str) -> Reply {
@@ -1079,7 +1168,8 @@ fn set_up_abstractor(name: Str) -> Customer {
     _ = abstractor.get("{path}/courses?sort=page")
   }
 
-  _ = paste(abstractor, "12", 3, "At {name}'s oak; thence N 1 foot; thence down the creek")
+  pasted = paste(abstractor, "12", 3, "At {name}'s oak; thence down the creek; thence up it")
+  _ = type_in(abstractor, pasted.int_at("id"), 1, "N 1 foot")
   script = script_with(add_key(abstractor, "{name}'s password"))
   Customer {
     people: [abstractor, script],
