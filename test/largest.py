@@ -1,10 +1,10 @@
 #!/usr/bin/env python3
-# Sends the built server the largest deeds, and asks it for the largest page and sheet.
+# Sends the built server the largest deeds and descriptions, and asks it for the largest page and sheet.
 import time
 
 from service import call, running
 
-MAX_CALLS, MAX_SHEET_ROWS = 2_000, 100_000
+MAX_CALLS, MAX_SHEET_ROWS, MAX_DESCRIPTION = 2_000, 100_000, 200_000
 
 # JSON escapes each no-break space, so this makes the largest body.
 LONGEST_CALL = "N 45°30'15\" E".ljust(189, "\u00a0") + "120.50 feet"
@@ -20,6 +20,28 @@ def timed(token, method, path, body=None, status=200):
 
 def deed(calls):
     return {"book": LONGEST_BOOK, "page": 2**63 - 1, "calls": [LONGEST_CALL] * calls}
+
+
+def paste(token, description, status=201):
+    return timed(token, "POST", "/deeds", {"book": "1", "page": 1, "description": description}, status)
+
+
+def check_descriptions(token):
+    # The first makes the largest body. The others have the most words, bearings or amounts in one course.
+    for filler in ["\U0001f4d5", "(", "’", "\u0001", "N 1 ", "N1E ", "1ft", "1,", "."]:
+        description = ("thence N 1 E " + filler * MAX_DESCRIPTION)[:MAX_DESCRIPTION]
+        assert [course["wording"] for course in paste(token, description)["courses"]] == [description]
+        assert paste(token, description + filler[0], 400)["field"] == "description"
+    assert paste(token, "thence " * (MAX_DESCRIPTION // 7), 400)["field"] == "description"
+
+    wording = "thence N 1 E 1 foot to ".ljust(MAX_DESCRIPTION // MAX_CALLS, "\U0001f4d5")
+    pasted = paste(token, wording * (MAX_CALLS - 1) + "thence up")
+    assert [course["distance"] for course in pasted["courses"]] == [100] * (MAX_CALLS - 1) + [None]
+    path = f"/deeds/{pasted['id']}"
+    assert timed(token, "GET", path) == pasted
+    assert timed(token, "GET", "/deeds?unread=true")["items"][-1]["id"] == pasted["id"]
+    typed = timed(token, "PUT", f"{path}/courses/{MAX_CALLS}", {"call": LONGEST_CALL})
+    assert typed["courses"][-1]["distance"] == 12050
 
 
 with running() as token:
@@ -39,3 +61,4 @@ with running() as token:
     call(token, "POST", "/deeds", deed(1), 201)
     assert timed(token, "GET", f"{search}.csv", status=422)["code"] == "too_many"
     timed(token, "DELETE", f"/deeds/{first}", status=204)
+    check_descriptions(token)

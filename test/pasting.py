@@ -1,0 +1,123 @@
+#!/usr/bin/env python3
+# Compares how the built server reads pasted descriptions with a plain model of README.md's rules.
+import functools
+import json
+import random
+import re
+
+from service import call, running, send
+
+rng = random.Random(1)
+
+
+def word(pattern):
+    return rf"(?<![a-z])(?:{pattern})(?![a-z])"
+
+
+def phrase(text):
+    return GAP.join(map(word, text.split()))
+
+
+GAP = r"[\s,.;]*"
+NUMBER = r"(?<![\d½])\.?[\d½]+(?:[.,/]\d[\d½]*)*(?![\d½]|[.,/]\d)"
+UNIT_WORD = word("chains?|chs?|rods?|rds?|poles?|perch|perches|feet|foot|ft|links?|lks?")
+AMOUNT = rf"{NUMBER}{GAP}(?:{UNIT_WORD}|['’](?!['’]))"
+DISTANCE = rf"{AMOUNT}(?:{GAP}(?:{word('and')}{GAP})?{AMOUNT})*"
+MARK = rf"[-°'’\"]|{word('degrees?|deg|minutes?|min|seconds?|sec')}"
+DUE = rf"(?:{word('due')}{GAP})?"
+POINT = DUE + word("north|east|south|west|[nesw]")
+ANGLE = rf"(?!\d+/|½){NUMBER}(?:{GAP}(?:{NUMBER}|{MARK}))*"
+WITH_ANGLE = rf"{DUE}{word('north|south|[ns]')}{GAP}{ANGLE}{GAP}{word('east|west|[ew]')}"
+LEAD_IN = rf"{GAP}(?:{word('for')}{GAP})?(?:{phrase('a distance of')}{GAP})?"
+ENDING = rf"{GAP}(?:\Z|{word('to|along|with')}|{phrase('more or less')})"
+DECIMAL_POINT = r"(?<![a-z])(?:\.[\s,.;]*|,)\Z"
+DOUBT = rf"{WITH_ANGLE}|{AMOUNT}|{word('curve|curving|arc|radius|chord')}"
+
+
+def spans(pattern, text):
+    """Returns the longest match from each place."""
+    return [match.span(1) for match in re.finditer(rf"(?=({pattern}))", text)]
+
+
+def may_come_between(text, has_angle):
+    if re.fullmatch(LEAD_IN, text):
+        return True
+    return has_angle and re.match(GAP + word("along|with"), text) and (
+        re.search(rf"{phrase('distance of')}{GAP}\Z", text) or not re.search(rf"[\d½]|{UNIT_WORD}", text))
+
+
+def written_call(wording):
+    """Tries every bearing with every distance."""
+    text = wording.lower()
+    for has_angle, pattern in [(True, WITH_ANGLE), (False, POINT)]:
+        for start, end in spans(pattern, text):
+            for first, last in spans(DISTANCE, text):
+                before, between, after = text[:start], text[end:first], text[last:]
+                if (end <= first
+                        and (re.fullmatch("thence" + GAP, before) or (has_angle and before[-1].isspace()))
+                        and may_come_between(between, has_angle)
+                        and not re.search(DECIMAL_POINT, text[:first])
+                        and re.match(ENDING, after)
+                        and not any(re.search(DOUBT, rest) for rest in [before, between, after])):
+                    return " ".join(f"{wording[start:end]} {wording[first:last]}".split())
+    return None
+
+
+@functools.cache
+def as_entered(token, text):
+    """Returns what a call gets when it's one of `calls`."""
+    if text is not None:
+        response, reply = send(token, "POST", "/deeds", {"book": "1", "page": 1, "calls": [text]})
+        if response.status != 400:
+            return json.loads(reply)["courses"][0]
+    return {"call": None, "azimuth": None, "distance": None}
+
+
+def expected(token, text):
+    opening, *wordings = re.split(f"(?i)(?={word('thence')})", text)
+    calls = [written_call(wording) for wording in wordings]
+    if re.search(WITH_ANGLE, opening.lower()):
+        opening, wordings, calls = "", [opening, *wordings], [None, *calls]
+    return opening, [{**as_entered(token, written), "number": at + 1, "wording": wording, "is_typed": False}
+                     for at, (wording, written) in enumerate(zip(wordings, calls))]
+
+
+BEARINGS = ["N 45 E", "S. 2 W.", "n45°30'15\"w", "South 1 degree\nEast", "due N 5-30 E", "North", "due west", "E.",
+            "N 95 E", "N 12½ E", "N 4°,5 E"]
+DISTANCES = ["120.50 feet", "1,320 FT.", "4 chains 10 links", "4 chs., and\u00a010 lks", "7’", "20poles", "5 chains",
+             "12.25 rods", "1/2 chain", "8''", "9"]
+LEAD_INS = ["", "", "for", "a distance of", "For a distance of", "along", "with Brown's fence",
+            "along Lot 7, a distance of"]
+ENDINGS = ["", "to a pin", "along the (old) wall", "WITH it", "more or less"]
+OTHERS = ["along", "with", "and", "of", "a distance", "more", "Lot 7", "U.S. 40 East", "four", "Mill Rd", "(", ")", "-",
+          "a 1/2\" iron rod", "10 acres", "curve", "arc", "Chord", "radius", "curving", "due", "S 1/2 W", "thenceforth"]
+GAPS = [" "] * 20 + [", ", ", ", "; ", "\r\n", "\u2009", "", ",", ".", ". ", " ,", " . "]
+
+
+def joined(parts):
+    return "".join(part + rng.choice(GAPS) for part in parts if part)
+
+
+def noise(most):
+    return rng.choices(OTHERS * 3 + BEARINGS + DISTANCES, k=rng.randint(0, most))
+
+
+def random_wording():
+    parts = [rng.choice(choices) for choices in [BEARINGS, LEAD_INS, DISTANCES, ENDINGS]]
+    for extra in noise(2):
+        parts.insert(rng.randint(0, len(parts)), extra)
+    return joined([rng.choice(["thence", "Thence", "THENCE"]), *parts])
+
+
+with running() as session:
+    read = total = 0
+    for _ in range(200):
+        text = joined(noise(4)) + " ".join(["", *(random_wording() for _ in range(100))])
+        deed = call(session, "POST", "/deeds", {"book": "2", "page": 1, "description": text}, 201)
+        opening, courses = expected(session, text)
+        assert deed["opening"] == opening and len(deed["courses"]) == len(courses), text
+        for course, model in zip(deed["courses"], courses):
+            assert course == model, (course, model)
+        assert call(session, "GET", f"/deeds/{deed['id']}") == deed
+        read, total = read + sum(course["call"] is not None for course in courses), total + len(courses)
+    assert total / 10 < read < total / 2, (read, total)  # Both kinds were well tried.
