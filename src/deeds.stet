@@ -98,8 +98,21 @@ fn Stored.with_courses(self, rows: [Course]) -> Deed {
 
 fn NewDeed.read(self) -> Contents {
   claim if (@calls is none) == (@description is none) { fails }
-  claim if succeeds and @calls is some(texts) { result == courses.read_calls(texts) }
-  claim if succeeds and @description is some(text) { result == courses.read_description(text) }
+  claim if @description is none and @calls is some(texts) {
+    if courses.read_calls(texts) succeeds {
+      succeeds and result == courses.read_calls(texts)
+    } else {
+      fails
+    }
+  }
+
+  claim if @calls is none and @description is some(text) {
+    if courses.read_description(text) succeeds {
+      succeeds and result == courses.read_description(text)
+    } else {
+      fails
+    }
+  }
 
   match (@calls, @description) {
     (some(texts), none) => courses.read_calls(texts)
