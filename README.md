@@ -56,9 +56,10 @@ Send a session's token or a script's key as a bearer token. In replies, azimuths
 | `POST /abstractors`, `GET /abstractors` | `name`, `password` to add one | Admin |
 | `POST /abstractors/:id/disable`, `…/enable` | | Admin, for any abstractor or other admin |
 | `POST /keys`, `GET /keys`, `DELETE /keys/:id` | `label`, `password` to make one | Session |
-| `POST /deeds` | `book`, `page`, `calls` | Session |
+| `POST /deeds` | `book`, `page`, and either `calls` or `description` | Session |
+| `PUT /deeds/:id/courses/:number` | `call` | Whoever entered the deed, or an admin |
 | `DELETE /deeds/:id` | | Whoever entered it, or an admin |
-| `GET /deeds`, `GET /deeds/:id` | `?book=&page=` for the list | Session or key |
+| `GET /deeds`, `GET /deeds/:id` | `?book=&page=&unread=true` for the list | Session or key |
 | `POST /searches` | `name`, and any of `bearing`, `distance` and `direction` | Session or key |
 | `GET /searches`, `GET /searches/:id`, `DELETE /searches/:id` | | Its owner's session or key |
 | `GET /searches/:id/courses`, `…/courses.csv` | `?sort=` | Its owner's session or key |
@@ -72,6 +73,43 @@ Send a session's token or a script's key as a bearer token. In replies, azimuths
 - **There's no limit on one caller's searches,** so a script that runs many at once can slow the office down.
 - **An error** is JSON with an `error`, and the `field` if one is at fault, such as `calls[3]`.
 - **To retry a deed or a search safely,** send the same `idempotency-key` header again.
+
+## Pasting a description
+In place of `calls`, `POST /deeds` takes a `description` of up to 200,000 characters, as it's recorded:
+
+```sh
+api $URL/deeds --json '{"book": "12", "page": 40, "description":
+  "Beginning at a stone; thence along the road N 45 E, a distance of 120 feet to a pin; thence with a curve, chord S 10 E 200 feet."}'
+api "$URL/deeds?unread=true"
+api -X PUT $URL/deeds/3/courses/2 --json '{"call": "S 10 E 200 feet"}'
+```
+
+**These rules go by form alone, so proofread the reply.** For example, `thence N 45 E 100 feet to a pin, and on twenty feet` is read as 100 feet. A course that was read can't be typed over, so if it's wrong, remove the deed and enter it again.
+
+**A course with no "thence" needs one added** before you paste. Otherwise it's taken as part of the course before it, or of the opening.
+
+### Courses
+Each whole word "thence", in any case, begins a course, whose `wording` runs to the next one or the end. What comes before the first is the deed's `opening`. If that has a bearing with an angle, it's course 1 instead, unread, and `opening` is empty. A description with no "thence", or with over 2,000 courses, gets 400.
+
+A pasted deed shows its `opening`, and each course's `wording` and `is_typed`. A deed that was entered by `calls` doesn't have those.
+
+### Reading
+A course is read if it has a bearing and then a distance, each spelled as in a call, and all of these hold:
+- The bearing directly follows "thence", or it has an angle and follows white space.
+- Between the two is nothing, "for", "a distance of" or "for a distance of". After a bearing with an angle there may instead be text that begins with "along" or "with", if it ends with "distance of" or has no digit and no word for a unit.
+- After the distance the wording ends, or goes on with "to", "along", "with" or "more or less".
+- The rest has no other bearing with an angle, no number directly followed by a unit, and none of the words curve, curving, arc, radius and chord.
+
+Case, white space, commas, periods and semicolons around these words don't matter, except that what could be a decimal point can't come just before the distance, as in `of ,5 chains` or `of . 5 chains`.
+
+The course's `call` is its bearing, a space and its distance, as written, without the punctuation around them, and with each run of white space as one space. Searches, adjoiners and sheets treat it like any other.
+
+### Unread courses
+Every other course is unread, as is one whose `call` would be refused in `calls`. The deed is still stored. An unread course keeps its number and wording, and has null for `call`, `azimuth` and `distance`. It's in no results or sheets, and asking for its adjoiners gets 409. `GET /deeds?unread=true` lists the deeds that have one.
+
+`PUT /deeds/:id/courses/:number` takes a `call` for an unread course, such as a curve's chord, and replies with the deed. The call is read like one of `calls`, or gets 400. The course keeps its wording, has `is_typed` true, and can then be found. Another `PUT` corrects it. Any other course gets 409, and a missing one 404. Another abstractor gets 403, and a key 401.
+
+A build from before pasting can't show an unread course, so don't go back to one once a deed has been pasted.
 
 ## What's proved, and what's tested
 The numbers are those of the rules in NOTES.md. A proof sees which functions are called, and with what. It doesn't see what a SQL statement does, and it trusts Stet's libraries.
@@ -91,14 +129,21 @@ The numbers are those of the rules in NOTES.md. A proof sees which functions are
 - Only tested: the SQL that puts those ranges in a search's row and fetches a search or a line, that the database's answers agree with the filter, and the rest of a sheet. test/model.py compares them with a plain model. Which books a sheet marks is tested against a list, and not in a spreadsheet.
 
 **Whole deeds (5)**
-- Proved: nothing of a deed is written until all of its calls have been read. Entering it succeeds only after an insert of one course for each call, in order, with what that call means. No other route writes courses.
+- Proved: nothing of a deed is written until all of its calls, or its description, have been read. Entering it by calls succeeds only after an insert of one course for each call, in order, with what that call means. The only other route that writes courses is the one for typing a call.
 - Only tested: that the deed and its courses are committed together and once, and removed together, despite crashes and lost replies. Nothing stops another program from changing the tables.
 
-**Privacy (6)**
-- Proved: every statement on searches gets its rows from the library's rule for the caller's own. Someone who isn't an admin gets deeds to change only from the rule for those that they entered.
+**Pasted deeds and typed calls (12, 13)**
+- Proved: the opening that's cut from a description and the wordings of the courses that are inserted, joined in order, are exactly the text that was pasted. Typing a call saves the course that was fetched with the same number and wording.
+- Proved: each course that's inserted or saved has the azimuth and distance that its `call` means, or else has none of the three. A typed call is accepted just if it would be in `calls`, and the course is unread or was typed before.
+- Only tested: where a description is cut, which courses are read, and which of their words become the `call`. test/pasting.py compares those with a plain model of the rules above.
+- Only tested: the SQL that stores the opening, fetches the course to type, leaves unread courses out of results and lists their deeds, and that a reply shows what's stored. `stet test` rejects a statement that updates an opening or a wording.
+- Checked at run time: the database refuses a course that has only some of a call, an azimuth and a distance.
+
+**Privacy, and who changes a deed (6, 14)**
+- Proved: every statement on searches gets its rows from the library's rule for the caller's own. Someone who isn't an admin gets deeds to change only from the rule for those that they entered, and a typed call is saved only among the courses of the deeds that its caller may change.
 - Only tested: that those rules pick the right rows, that sign-in finds the right person and whether they're an admin, and that another abstractor, an admin or a stranger gets the same replies whether or not a search was saved. Timing isn't compared, and the server's log shows who saved a search and when.
 
-**Keys (7)**
+**Keys (7, 14)**
 - Proved: of the routes that are opened to keys, only saving and removing a search write. None of them can change a deed or make a key.
 - Only tested: that the library turns a key away from the other routes, and that a key stops working.
 
