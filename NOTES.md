@@ -1,9 +1,8 @@
 # Notes
 
 ## Open questions
-1. Is a bearing that a call would refuse, such as `N 95 E`, `N 12.5 E` or `N 12½ E`, a "bearing with an angle" in a pasted opening, or in the rest of a course? It's taken to be one, so the course is left unread for someone to look at. `N 1/2 E`, which is usually part of a section, isn't.
-2. Should `3rd` count as 3 rods in a pasted course? It does in a call, so it does there too. That leaves `… 100 feet to 3rd Street` unread, and reads `thence N 45 E along 3rd to a pin` as 3 rods, which can't then be typed over.
-3. Should a course that ends `120 feet; and`, before the next "thence", be read? By the ticket's rules it isn't.
+1. Should `12¼ poles` or `10⅓ feet` be accepted? Neither is a whole number of hundredths of a foot, so by rule 2 they're refused, as `12.25 poles` is, or left unread if they were pasted. That goes for ¼ and ¾ of a rod or a link, and for thirds of a foot.
+2. Is `N 1/2 E` or `N ½ E` one of the refused bearings that count as a "bearing with an angle" in a pasted description? It's still taken not to be, since it's usually part of a section, as in "the N 1/2 E 1/2".
 
 ## Rules that always hold
 1. A call is stored with the azimuth that its bearing means, from 0 up to but not including 1,296,000, and due north is 0 on either side.
@@ -20,17 +19,21 @@
 12. A pasted deed's opening and wordings, joined in order, are exactly the text that was pasted, whatever is typed later.
 13. A course is found only by the azimuth and distance that its `call` means, and an unread one is never found.
 14. Only whoever entered a deed, or an admin, can change it, and never by a key.
+15. A line that's written with a fraction is found by the same searches and adjoiners as the same line written without one.
+16. Apart from pasting, every call, range and tolerance that was accepted before fractions were means what it did.
 
 ## Other rules
 - The service is for one office, whose deeds are shared and whose searches are private.
 - A search's id is a random number of up to 15 digits. Searches are listed in the order that they were saved.
 - Several deeds may share a book and page. So a deed that's entered twice is stored twice, and adjoins itself.
-- A quadrant's angle is at most 90°. Degrees, minutes and seconds are whole, since 45.30 could mean 45°18' or 45°30'.
+- A quadrant's angle is at most 90°. Degrees, minutes and seconds have no decimals, since 45.30 could mean 45°18' or 45°30'.
 - Punctuation that could be a decimal point with a stray space is refused. That's a period before a number, unless it ends a word, and a comma between two numbers. So `45. 30`, `45, 30` and `E . 5 chains` are refused, and `E. 5 chains` is 5 chains.
-- A typed call ends with its distance, so "to an iron pin" has to be left off. Fractions such as 1/2 are written as decimals, with a digit before the point.
-- `N.45°E.`, "a distance of", `45°15"` with no minutes, `½` and inches are refused, so the abstractor has to retype them.
+- A typed call ends with its distance, so "to an iron pin" has to be left off. A decimal needs a digit before its point.
+- `N.45°E.`, "a distance of", `45°15"` with no minutes and inches are refused, so the abstractor has to retype them.
 - A chain is 66 feet, a rod 16.5 and a link 0.66. A distance has each unit at most once, and may be zero.
-- A distance that isn't a whole number of hundredths of a foot, such as 12.25 rods or 120.505 feet, is refused, and never rounded.
+- A distance that isn't a whole number of hundredths of a foot, such as 12.25 rods or 120.505 feet, is refused, and never rounded. It's the total that counts, so `1¼ rods 1¼ links` is accepted.
+- A whole number before a unit of distance may have ½, ¼, ¾, ⅓ or ⅔, and so may degrees that have no minutes or seconds. The fraction follows the number directly or after white space. In figures, it follows white space or just a hyphen. So `12-½`, `12 - 1/2` and `12° ½` are refused.
+- A fraction that isn't one of those, or doesn't follow a whole number in one of those ways, is refused with the code `bad_character`.
 - A range includes both of its ends, and one that starts at its end has just that bearing. 360° is refused, since 0° to 360° would otherwise mean only north. To search every direction, leave the bearing out.
 - Distances whose `max` is under their `min` are refused.
 - A saved search matches reversed calls only if it asks to. Adjoiners always do.
@@ -39,6 +42,8 @@
 - Sorting by azimuth goes by the stored number, so 5° comes before 355° even in a search across north.
 - Books are found and sorted without regard to the case of A to Z, extra spaces or leading zeros, and book 9 comes before book 10. A no-break space, or any other of Unicode's, counts as a space. A page is a whole number from 1.
 - In a pasted description, a word is a run of letters of any alphabet, and any of Unicode's spaces is white space. A number is written in figures, which include `½`, so "twenty feet" isn't a number and a unit. Nor is `20-foot`, but `50'` is.
+- In a pasted course, `rd` directly after a digit isn't a unit, even in `3 1/2rd`. It's still rods in `3½rd`, `3 rd` and `3rds`.
+- A pasted course's wording may end with just "and" after its distance, even if it's the last course.
 - A description that has a NUL character is refused, since it couldn't be stored as it is.
 - Apart from typing a call for an unread course, deeds and searches aren't edited. To correct one, remove it and enter it again.
 - A `PUT` of a call looks at the deed, then at who is asking, then at the course, and then reads the call. So another abstractor gets 403 even for a missing course.
