@@ -5,7 +5,7 @@ import ./bearings { Angle, Azimuth, Bearing, Quadrant }
 import ./distances { Distance, Part, Unit }
 import ./grammar
 import ./spelling { Piece }
-import ./tokens { Token, as_pieces, piece_of }
+import ./tokens { Token, Twelfths, as_pieces, piece_of }
 
 pub data Call { azimuth: Azimuth, distance: Distance }
 
@@ -86,6 +86,20 @@ fn tokens_of(text: Str) -> List<Token> {
   }
 
   tokens.split(text) else fail Refusal.bad_character
+}
+
+// Returns the fraction that `words` begins with, and the words after it.
+fn take_fraction(words: [Token]) -> (Twelfths, [Token])? {
+  spec pieces = as_pieces(words)
+  claim if result is some((twelfths, rest)) {
+    grammar.twelfths(pieces) == some(twelfths) and as_pieces(rest) == grammar.after_fraction(pieces)
+  } else {
+    grammar.twelfths(pieces) is none
+  }
+
+  rest = tokens.skip(words, ["-"])
+  [:number(figures), ..] = rest else return none
+  (try tokens.twelfths_of(figures), rest[1..])
 }
 
 // ## Bearings
@@ -170,8 +184,9 @@ pub fn is_angle_mark(word: Str) -> Bool {
   word == "-" or Place.all.any(place => place.marks.any(mark => mark == word))
 }
 
-// Reads degrees, and then any minutes and seconds. A mark may be left out, but has to be the right
-// one for its place. There are no decimals, since surveyors also write 45°30' as 45.30.
+// Reads degrees, and then either a fraction or any minutes and seconds. A mark may be left out, but
+// has to be the right one for its place. There are no decimals, since surveyors also write 45°30'
+// as 45.30.
 fn arcseconds_of(words: [Token]) -> Int {
   claim if grammar.angle(as_pieces(words)) is some(meant) {
     succeeds and result == meant
@@ -186,6 +201,11 @@ fn arcseconds_of(words: [Token]) -> Int {
     count = digits.bytes.parse_digits(10) else fail Refusal.bad_angle
     if count > place.most { fail Refusal.bad_angle }
     total += count * place.arcseconds
+    if place is :degrees and take_fraction(rest[1..]) is some((twelfths, after)) {
+      if not tokens.skip(after, place.marks).is_empty() { fail Refusal.bad_angle }
+      return total + twelfths * bearings.degree / 12
+    }
+
     rest = tokens.skip(rest[1..], place.marks)
     if rest.is_empty() { return total }
   }

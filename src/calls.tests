@@ -100,7 +100,7 @@ test "a comma may follow a letter, come before a space or mark thousands" {
 }
 
 expect read_call(`N 45°30' 120 feet`) fails :bad_distance
-expect read_call("N 45 E 4 1/2 chains") fails :bad_character
+expect read_call("N 45 E 4 1/8 chains") fails :bad_character
 expect read_distance(each("120.505 feet", "12.25 rods", "1.0001 chains")) fails :inexact
 expect read_distance(each("100,000,000.01 feet", "99999999999999999999 links")) fails :too_long
 
@@ -124,6 +124,65 @@ test "every unit adds its own length" (chains: u16, rods: u16, feet: u16, links:
   text = "{Int(chains).with_commas()} chains {rods} rods {feet} feet {links} links"
   expect read_distance(text)
     == Int(chains) * 6_600 + Int(rods) * 1_650 + Int(feet) * 100 + Int(links) * 66
+}
+
+// ## Fractions
+
+// Returns any fraction in any of its spellings, with its numerator and its denominator.
+fn each_fraction() -> (Text, Int, Int) {
+  (glyph, numerator, denominator) =
+    each(("½", 1, 2), ("¼", 1, 4), ("¾", 3, 4), ("⅓", 1, 3), ("⅔", 2, 3))
+  figures = "{numerator}/{denominator}"
+  written =
+    each("{glyph}", " {glyph}", "\u{a0}\t{glyph}", " {figures}", "\r\n{figures}", "-{figures}")
+  (written, numerator, denominator)
+}
+
+test "a fraction of a degree is the same as its minutes" {
+  (fraction, numerator, denominator) = each_fraction()
+  degrees = each(0, 12, 89)
+  angle = "{degrees}{fraction}{each("", "°", " degrees")}"
+  in_minutes = "{degrees}°{60 * numerator / denominator}'"
+  expect read_call("N {angle} W 1 foot") == read_call("N {in_minutes} W 1 foot")
+  expect read_direction("S{angle} E") == read_direction("S {in_minutes} E")
+  expect read_direction(angle) == read_direction(in_minutes)
+  expect read_angle(angle) == read_angle(in_minutes)
+}
+
+expect read_direction("359½") == 1_294_200
+expect read_direction("360½") fails :full_turn
+expect read_direction("N 90½ E") fails :over_right_angle
+expect read_angle("90¼") fails :over_right_angle
+
+test "an angle with minutes or seconds has no fraction" {
+  angle =
+    each("12½°30'", "12½ 30", "12-1/2-30", "12°30½'", "12 30 1/2", `12°30'15½"`, "12½'", "12½-")
+  expect read_direction("N {angle} E") fails :bad_angle
+  expect read_angle(angle) fails :bad_angle
+}
+
+fn expect_bad_character(number: Str) {
+  expect read_call("N {number} E 5 chains") fails :bad_character
+  expect read_call("N 1 E {number} chains") fails :bad_character
+  expect read_angle(number) fails :bad_character
+  expect read_distance("{number} chains") fails :bad_character
+}
+
+test "any other fraction is refused as it always was" {
+  other =
+    each("⅛", " 1/8", " 2/4", " 3/2", " 1/0", " 1/20", " 01/2", " 1/2.5", " 1/2,000", " 1\u{2044}2")
+  expect_bad_character("5{other}")
+}
+
+test "so is a fraction that doesn't follow a whole number" {
+  expect_bad_character(each("", "12°", "12.5", "12.0", ".5", "5.0,000", "12½") + each("½", " 1/2"))
+}
+
+test "so is one that's set off from its number in any other way, or is broken" {
+  expect_bad_character(
+    "12{each(",", ", ", ".", "; ", " -", "- ", "--", " and ")}{each("½", "1/2")}"
+  )
+  expect_bad_character(each("12-½", "121/2", "12 1 /2", "12 1/ 2", "12 1/2/3"))
 }
 
 test "no text makes a reader panic" (before: Text, after: Text) {

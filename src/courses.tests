@@ -60,7 +60,7 @@ test "a course whose call would be refused is unread" {
     "N 95 E 10 feet",
     "N 45°,5 E 10 feet",
     "N 45. 30 E 10 feet",
-    "N 12½ E 10 feet",
+    "N 12⅛ E 10 feet",
     "N 45 E .5 chains",
     "N 45 E 1/2 chain",
     "N 45 E 120,50 feet",

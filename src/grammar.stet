@@ -4,7 +4,7 @@ import ./spelling { Piece }
 
 pub spec fn pieces_of(text: [u8]) -> [Piece]? {
   plain = spelling.plain(text)
-  if every byte in plain { spelling.is_allowed(byte) } { spelling.pieces(plain, 0) } else { none }
+  if spelling.is_allowed(plain) { spelling.pieces(plain, 0) } else { none }
 }
 
 pub spec fn is_one_of(piece: Piece, words: [Str]) -> Bool {
@@ -25,6 +25,21 @@ pub spec fn is_in_measure(piece: Piece) -> Bool {
   compass(piece) is none and not spelling.is_stray(piece)
 }
 
+// ## Fractions
+
+// Twelve times the value of the fraction that `pieces` begins with, after any hyphen. Which numbers
+// it may follow, and how closely, is for spelling.stet to say.
+pub spec fn twelfths(pieces: [Piece]) -> Int? {
+  piece = try after(pieces, ["-"]).first()
+  if not (piece.is_number and spelling.is_fraction(piece.text)) { return none }
+  12 * Int(piece.text[0] - '0') / Int(piece.text[2] - '0')
+}
+
+// `pieces` without any fraction that it begins with.
+pub spec fn after_fraction(pieces: [Piece]) -> [Piece] {
+  if twelfths(pieces) is none { pieces } else { after(pieces, ["-"])[1..] }
+}
+
 // ## Bearings, in arcseconds
 
 pub spec fn whole_number(pieces: [Piece], most: Int) -> Int? {
@@ -40,7 +55,11 @@ pub spec fn angle(pieces: [Piece]) -> Int? {
   }
 
   degrees = try whole_number(pieces, 999)
-  rest = after(pieces[1..], ["degrees", "degree", "deg"])
+  rest = after(after_fraction(pieces[1..]), ["degrees", "degree", "deg"])
+  if twelfths(pieces[1..]) is some(fraction) {
+    return if rest.is_empty() { degrees * 3_600 + fraction * 300 } else { none }
+  }
+
   degrees * 3_600 + if rest.is_empty() { 0 } else { try from_minutes(after(rest, ["-"])) }
 }
 

@@ -1,8 +1,10 @@
 // Says which numbers and words a text has, for the claims in tokens.stet. It shares no code with
 // that module, and has to stay that way.
 
-// The text in lower case, with each typeset mark in its plain form.
-pub spec fn plain(text: [u8]) -> [u8] {
+// The text in lower case, with each typeset mark or fraction in its plain form.
+pub spec fn plain(text: [u8]) -> [u8] { in_figures(plain_marks(text)) }
+
+pub spec fn plain_marks(text: [u8]) -> [u8] {
   text.lower_ascii()
     .replace("\u{a0}", " ")
     .replace("°", " degrees ")
@@ -12,6 +14,15 @@ pub spec fn plain(text: [u8]) -> [u8] {
     .replace("\u{2033}", "\"")
     .replace("”", "\"")
     .replace("''", "\"")
+}
+
+pub spec fn in_figures(text: [u8]) -> [u8] {
+  text
+    .replace("½", " 1/2 ")
+    .replace("¼", " 1/4 ")
+    .replace("¾", " 3/4 ")
+    .replace("⅓", " 1/3 ")
+    .replace("⅔", " 2/3 ")
 }
 
 pub spec fn is_digit_at(text: [u8], at: Int) -> Bool {
@@ -24,8 +35,28 @@ pub spec fn is_letter_at(text: [u8], at: Int) -> Bool {
 
 pub spec fn is_punctuation(byte: u8) -> Bool { byte.is_space() or byte is ',' | '.' | ';' }
 
-pub spec fn is_allowed(byte: u8) -> Bool {
-  byte.is_letter() or byte.is_digit() or byte is '\'' | '"' | '-' or is_punctuation(byte)
+pub spec fn is_fraction(figures: [u8]) -> Bool {
+  figures is ['1', '/', '2' | '3' | '4'] | ['2', '/', '3'] | ['3', '/', '4']
+}
+
+// Whether a number ends at `end`, and is neither a decimal nor a fraction.
+pub spec fn is_after_whole_number(text: [u8], end: Int) -> Bool {
+  is_digit_at(text, end - 1) and not any at in 0..end {
+    text[at] is '.' | '/' and every i in at + 1..end { is_digit_at(text, i) or text[i] == ',' }
+  }
+}
+
+// Whether `at` is in the middle of a fraction that has only white space, or only a hyphen, between
+// it and a whole number, and has no more of a number after it.
+pub spec fn is_fraction_bar(text: [u8], at: Int) -> Bool {
+  1 <= at < text.size - 1
+    and is_fraction(text[at - 1..at + 2])
+    and not is_digit_at(text, at + 2)
+    and not (is_digit_at(text, at + 3) and text[at + 2] is '.' | ',')
+    and any end in 0..at - 1 {
+      is_after_whole_number(text, end)
+        and ((end == at - 2 and text[end] == '-') or every i in end..at - 1 { text[i].is_space() })
+    }
 }
 
 pub type Kind = letter | numeral | mark | gap | unknown
@@ -39,9 +70,14 @@ pub spec fn kind_at(text: [u8], at: Int) -> Kind {
     '0'..='9' => :numeral
     '.' if is_digit_at(text, at + 1) => :numeral
     ',' if is_digit_at(text, at - 1) and is_digit_at(text, at + 1) => :numeral
+    '/' if is_fraction_bar(text, at) => :numeral
     '\'' | '"' | '-' => :mark
     else => if is_punctuation(text[at]) { :gap } else { :unknown }
   }
+}
+
+pub spec fn is_allowed(text: [u8]) -> Bool {
+  every at in 0..text.size { kind_at(text, at) is not :unknown }
 }
 
 // Where the run of one kind that has `at` ends. Each mark is a run of its own.
@@ -162,7 +198,9 @@ pub proof fn plain_keeps_stray_comma(text: [u8]) {
   degrees = replaced(replaced(spaces, "°", " degrees "), "º", " degrees ")
   minutes = replaced(replaced(degrees, "′", "'"), "’", "'")
   seconds = replaced(replaced(minutes, "\u{2033}", "\""), "”", "\"")
-  prove plain(text) == replaced(seconds, "''", "\"")
+  marks = replaced(seconds, "''", "\"")
+  quarters = replaced(replaced(replaced(marks, "½", " 1/2 "), "¼", " 1/4 "), "¾", " 3/4 ")
+  prove plain(text) == replaced(replaced(quarters, "⅓", " 1/3 "), "⅔", " 2/3 ")
 }
 
 // Replaces a mark, and shows that the text still has a stray comma.

@@ -19,4 +19,7 @@ expect spelled(each("E ,5 chains", "E.,5 chains", "E,,5 chains")) == "e . #5 cha
 expect spelled("E., 5. chs. 30. ") == "e #5 chs #30"
 expect spelled("-5") == "- #5"
 expect spelled("") == ""
-expect spelled(each("4½ chains", "4 1/2 chains", "±5", "5\u{0}")) is none
+expect spelled(each("4⅛ chains", "4 1/8 chains", "and/or", "±5", "5\u{0}")) is none
+
+expect spelled(each("4½ch", "4 ½ ch", "4 1/2ch", "4\u{a0}\n1/2, ch")) == "#4 #1/2 ch"
+expect spelled("1,320-2/3 ft. 4¾") == "#1,320 - #2/3 ft #4 #3/4"

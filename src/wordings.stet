@@ -62,7 +62,7 @@ pub fn has_bearing_with_angle(text: Str) -> Bool {
   not bearings_with_angles(prose.words_of(text)).is_empty()
 }
 
-// This goes by form, so that a bearing which a call would refuse, such as N 12½ E, isn't
+// This goes by form, so that a bearing which a call would refuse, such as N 12.5 E, isn't
 // overlooked.
 fn bearings_with_angles(words: [Word]) -> List<Span> {
   var found = List<Span>()
