@@ -2,10 +2,10 @@
 // misread call would hide its deed from a search without anyone noticing.
 import error
 import ./bearings { Angle, Azimuth, Bearing, Quadrant }
-import ./distances { Distance, Part, Unit }
+import ./distances { Distance, Part, Twelfths, Unit }
 import ./grammar
 import ./spelling { Piece }
-import ./tokens { Token, Twelfths, as_pieces, piece_of }
+import ./tokens { Token, as_pieces, piece_of }
 
 pub data Call { azimuth: Azimuth, distance: Distance }
 
@@ -228,7 +228,7 @@ pub fn unit_of(word: Str) -> Unit? {
   }
 }
 
-// Reads numbers that each have a different unit.
+// Reads numbers that each have any fraction, and then a different unit.
 fn distance_of(words: [Token]) -> Distance {
   claim if grammar.distance(as_pieces(words)) is some(meant) {
     succeeds and result == meant
@@ -245,12 +245,14 @@ fn distance_of(words: [Token]) -> Distance {
     invariant done >= 0
     invariant if left is some(length) { whole == some(done + length) } else { whole is none }
 
-    [:number(number), :word(word), ..] = rest else fail Refusal.bad_distance
+    [:number(number), ..] = rest else fail Refusal.bad_distance
+    (twelfths, from_unit) = take_fraction(rest[1..]) else (0, rest[1..])
+    [:word(word), ..] = from_unit else fail Refusal.bad_distance
     unit = unit_of(word) else fail Refusal.bad_distance
     if parts.any(part => part.unit == unit) { fail Refusal.bad_distance }
-    parts.push(Part { thousandths: thousandths_of(number), unit })
-    if rest.size == 2 { break }
-    rest = tokens.skip(rest[2..], ["and"])
+    parts.push(Part { thousandths: thousandths_of(number), twelfths, unit })
+    if from_unit.size == 1 { break }
+    rest = tokens.skip(from_unit[1..], ["and"])
   }
 
   distances.total(parts) catch refusal {

@@ -161,6 +161,31 @@ test "an angle with minutes or seconds has no fraction" {
   expect read_angle(angle) fails :bad_angle
 }
 
+test "a fraction of any unit is exact, or else is refused" {
+  (fraction, numerator, denominator) = each_fraction()
+  (unit, hundredths) = each(("chains", 6_600), ("poles", 1_650), ("'", 100), ("lks", 66))
+  whole = each(0, 40, 1_320)
+  text = "{whole.with_commas()}{fraction} {unit}"
+  if numerator * hundredths % denominator == 0 {
+    in_feet = "{distances.format(whole * hundredths + numerator * hundredths / denominator)} feet"
+    expect read_distance(text) == read_distance(in_feet)
+    expect read_call("North {text}") == read_call("North {in_feet}")
+  } else {
+    expect read_distance(text) fails :inexact
+    expect read_call("North {text}") fails :inexact
+  }
+}
+
+expect read_distance("1⅓ chains, 2 2/3 rods and 3-1/4 feet 4½ links") == 8_800 + 4_400 + 325 + 297
+expect read_distance("1¼ rods 1¼ links") == read_distance("1.25 rods 1.25 links")
+expect read_distance("100,000,000½ feet") fails :too_long
+
+test "a fraction doesn't stand in for a unit, or excuse a stray comma" {
+  expect read_distance(
+    each("4½", "4 chains 10½", "4½ 5 chains", "4½ chains 1½ chains", ",4½ chains", "120,50½ feet")
+  ) fails :bad_distance
+}
+
 fn expect_bad_character(number: Str) {
   expect read_call("N {number} E 5 chains") fails :bad_character
   expect read_call("N 1 E {number} chains") fails :bad_character

@@ -12,17 +12,21 @@ pub table Unit | hundredths: Distance {
   link         | 66
 }
 
+// A fraction. Every half, quarter and third is a whole number of twelfths.
+pub type Twelfths = Int where 0 <= it < 12
+
 // One part of a distance, such as 4.125 chains, which is 4,125 thousandths of that unit. No finer
-// decimal of any unit is a whole number of hundredths of a foot.
-pub data Part { thousandths: Size, unit: Unit }
+// decimal of any unit is a whole number of hundredths of a foot. Since no decimal is a third, a
+// fraction is kept apart, so 4⅓ chains is 4,000 thousandths and 4 twelfths.
+pub data Part { thousandths: Size, twelfths: Twelfths = 0, unit: Unit }
 
 pub type Refusal = inexact | too_long
 
-// A part's length in hundred-thousandths of a foot, from the surveyor's definitions: a chain is
+// 12,000 times a part's length in hundredths of a foot, from the surveyor's definitions: a chain is
 // 66 feet, 4 rods or 100 links.
 pub spec fn exact_length(part: Part) -> Int {
   chain = 66 * 100
-  part.thousandths * match part.unit {
+  (part.thousandths * 12 + part.twelfths * 1_000) * match part.unit {
     :foot => 100
     :chain => chain
     :rod => chain / 4
@@ -32,22 +36,22 @@ pub spec fn exact_length(part: Part) -> Int {
 
 // Adds up a distance's parts. It fails rather than round.
 pub fn total(parts: [Part]) -> Distance {
-  claim if succeeds { result * 1_000 == parts.sum(part => exact_length(part)) }
+  claim if succeeds { result * 12_000 == parts.sum(part => exact_length(part)) }
   claim succeeds
-    == (parts.sum(part => exact_length(part)) % 1_000 == 0
-      and parts.sum(part => exact_length(part)) <= 100_000_000 * 100_000)
+    == (parts.sum(part => exact_length(part)) % 12_000 == 0
+      and parts.sum(part => exact_length(part)) <= 100_000_000 * 100 * 12_000)
 
   var exact: i128 = 0
   for at, part in parts {
     invariant exact == parts[..at].sum(each => exact_length(each))
-      and 0 <= exact <= at * 6_600 * (1 << 56)
+      and 0 <= exact <= at * 6_600 * (1 << 60)
 
-    exact += i128(part.thousandths) * part.unit.hundredths
+    exact += (i128(part.thousandths) * 12 + part.twelfths * 1_000) * part.unit.hundredths
   }
 
-  if exact > max_distance * 1_000 { fail Refusal.too_long }
-  if exact % 1_000 != 0 { fail Refusal.inexact }
-  Int(exact / 1_000)
+  if exact > max_distance * 12_000 { fail Refusal.too_long }
+  if exact % 12_000 != 0 { fail Refusal.inexact }
+  Int(exact / 12_000)
 }
 
 // Writes a distance in feet, as in 120.50.

@@ -180,8 +180,8 @@ pub spec fn thousandths(number: [u8]) -> Int? {
     + decimal_at(decimals, 2)
 }
 
-// A thousand times the length of one or more amounts, which may be joined by "and". Each has a
-// unit of its own, which isn't one of `used`.
+// 12,000 times the length of one or more amounts, which may be joined by "and". Each is a number,
+// any fraction, and a unit of its own, which isn't one of `used`.
 pub spec fn amounts(pieces: [Piece], used: [Int]) -> Int? {
   decreases pieces.size
   claim if result is some(length) {
@@ -189,17 +189,18 @@ pub spec fn amounts(pieces: [Piece], used: [Int]) -> Int? {
   }
 
   if pieces.size < 2 or not pieces[0].is_number { return none }
-  count = try thousandths(pieces[0].text)
-  size = try unit(pieces[1])
+  count = 12 * (try thousandths(pieces[0].text)) + 1_000 * (twelfths(pieces[1..]) else 0)
+  rest = after_fraction(pieces[1..])
+  size = try unit(try rest.first())
   if used.has(size) { return none }
-  if pieces.size == 2 { return count * size }
-  count * size + try amounts(after(pieces[2..], ["and"]), used + [size])
+  if rest.size == 1 { return count * size }
+  count * size + try amounts(after(rest[1..], ["and"]), used + [size])
 }
 
 // Nothing is rounded, and the limit is 100,000,000 feet.
 pub spec fn distance(pieces: [Piece]) -> Int? {
   exact = try amounts(pieces, [])
-  if exact % 1_000 == 0 and exact / 1_000 <= 100_000_000 * 100 { exact / 1_000 } else { none }
+  if exact % 12_000 == 0 and exact / 12_000 <= 100_000_000 * 100 { exact / 12_000 } else { none }
 }
 
 pub spec fn distance_in(text: [u8]) -> Int? { distance(try pieces_of(text)) }

@@ -1057,6 +1057,91 @@ test "calls that are typed at the same moment are never mixed, and don't outlive
   })
 }
 
+// ## Fractions
+
+test "a deed shows its calls with their fractions as they were written" {
+  with_server(() => {
+    calls: List<Text> = [
+      "N 12½ E 40 1/2 poles",
+      "S 7¼° W 3¾ chains",
+      "North 45-1/2 degrees West 120-1/4 feet",
+      "S 33 ⅓ E 2 2/3 chains",
+      "N 0¾ W 4 chains 10½ links",
+      "West 1,320½ ft",
+      "N 45 E 3rd",
+    ]
+    ann = add_abstractor("ann")
+    deed = enter(ann, "1", 1, calls)
+    expect deed.status() == 201 and ann.get("/deeds/1").body == deed.body
+    expect of_courses(deed, "call") == calls.map(call => json.quote(call)).join(" ")
+    expect of_courses(deed, "azimuth") == "45000 674100 1132200 528000 1293300 972000 162000"
+    expect of_courses(deed, "distance") == "66825 24750 12025 17600 27093 132050 4950"
+  })
+}
+
+test "a deed with any other fraction, or a misplaced one, isn't stored" {
+  with_server(() => {
+    ann = add_abstractor("ann")
+    for call in [
+      "N 12½°30' E 5 chains",
+      "N 12°30½' E 5 chains",
+      "N 90½ E 5 chains",
+      "N ½ E 5 chains",
+      "N 1 E 1/2 chain",
+      "N 1 E 121/2 feet",
+      "N 1 E 12.5½ feet",
+      "N 1 E 12, ½ feet",
+      "N 1 E 5 1/20 chains",
+      "N 1 E 5 1/0 chains",
+    ] {
+      refused = enter(ann, "1", 1, [call])
+      expect refused.status() == 400 and refused.text_at("field") == "calls[0]"
+    }
+
+    expect count_rows() == [["0", "0"]]
+  })
+}
+
+test "a line with fractions adjoins the same line without them, and a tolerance may have them" {
+  with_server(() => {
+    ann = add_abstractor("ann")
+    for call in ["N 12½ E 40½ poles", "S 12°30' W 668.25 feet", "S 13 W 41 poles"] {
+      _ = enter(ann, "1", 1, [call])
+    }
+
+    length = "distance_within={"0 1/2 pole".percent_encode()}"
+    for (query, deeds) in [
+      ("", "2"),
+      ("?bearing_within={"0½".percent_encode()}&{length}", "2 3"),
+      ("?bearing_within={"0¼".percent_encode()}&{length}", "2"),
+    ] {
+      path = "/deeds/1/courses/1/adjoiners{query}"
+      expect all_of(ann, path, "deed_id").join(" ") == deeds
+      expect all_of(ann, path, "is_reversed").all(is_reversed => is_reversed == "true")
+    }
+  })
+}
+
+test "a search's ends may have fractions, and its sheet keeps a call's" {
+  with_server(() => {
+    ann = add_abstractor("ann")
+    _ = enter(ann, "1", 1, [
+      "N 0¼ W 20½ poles",
+      "N 0°30' E 338.25 feet",
+      "N 0¾ E 20 poles",
+      "North 338.26 feet",
+    ])
+    path = save(
+      ann,
+      `{"name":"a","bearing":{"from":"359½","to":"N 0 1/2 E"},`
+        + `"distance":{"min":"20 rods","max":"20½ rods"}}`,
+    )
+    expect all_of(ann, "{path}/courses", "number") == ["1", "2"]
+    expect rows_of(ann.get("{path}/courses.csv"))[1]
+      == `1|1|1|N 0¼ W 20½ poles|359°45'00"|338.25|no|1`
+  })
+}
+
 // ## Scripts' keys
 
 fn add_key(client: TestClient, password: Str) -> Reply {

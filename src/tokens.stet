@@ -1,4 +1,5 @@
 // Splits what an abstractor typed into numbers and words.
+import ./distances { Twelfths }
 import ./grammar
 import ./spelling { Piece }
 
@@ -87,8 +88,6 @@ pub fn is_in_number(text: Str, at: Size) -> Bool {
 }
 
 fn begins_number(text: Str, at: Size) -> Bool { is_in_number(text, at) and text[at] != ',' }
-
-pub type Twelfths = Int where 0 <= it < 12
 
 pub table twelfths_of(figures: Str) -> Twelfths? {
   "1/2" => 6
