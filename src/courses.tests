@@ -33,6 +33,13 @@ test "a course is read from among the words that a deed puts around it" {
       655_200,
       27_060,
     ),
+    (
+      `thence S 12½ W along Brown's line 40 1/2 poles to a 1/2" pin`,
+      "S 12½ W 40 1/2 poles",
+      693_000,
+      66_825,
+    ),
+    ("thence N 77-1/2 W 3¾ chains", "N 77-1/2 W 3¾ chains", 1_017_000, 24_750),
   )
   course = only_course(text)
   expect course.call == call and course.azimuth == azimuth and course.distance == distance
@@ -51,6 +58,13 @@ test "a course that could be misread is kept, unread" {
     "thence North along the wall 132 feet",
     "thence along U.S. 40 East 120 feet",
     "thence down the creek to a gum",
+    "thence N 45 E 4 chains and a half",
+    "thence N 45 E 4 chains and ½",
+    "thence N 45 E along Lot 7, 1/2 chain",
+    "thence N 45 E 100 feet to a pin, and on 2½ poles",
+    "thence N 45 E 100 feet to a stone, from which an oak bears N 95 E",
+    "thence N 45 E, a distance of ,5 1/2 chains",
+    "thence N ½ E 5 chains",
   )
   expect only_course(text) == Course { number: 1, wording: text }
 }
@@ -63,6 +77,13 @@ test "a course whose call would be refused is unread" {
     "N 12⅛ E 10 feet",
     "N 45 E .5 chains",
     "N 45 E 1/2 chain",
+    "N 12½°30' E 5 chains",
+    "N 45 E 12.5 1/2 feet",
+    "N 45 E 12; ½ feet",
+    "N 45 E 12 - 1/2 feet",
+    "N 45 E 12-½ feet",
+    "N 45 E 5 1/20 chains",
+    "N 45 E 12¼ poles",
     "N 45 E 120,50 feet",
     "N 45 E 4 chains ,5 links",
     "N 45 E 4 chains 10 chains",

@@ -9,6 +9,11 @@ pub data Word { token: Token, start: Size, end: Size }
 
 pub fn Word.is_number(self) -> Bool { @token is :number(_) }
 
+// Returns whether it's a fraction with no whole number joined to it, such as 1/2 or ⅛.
+pub fn Word.is_fraction(self) -> Bool {
+  @token is :number(digits) and (digits[0] >= 128 or digits.has('/'))
+}
+
 pub fn Word.is_one_of(self, names: [Str]) -> Bool {
   @token is :word(word) and names.any(name => name == word)
 }
@@ -36,7 +41,7 @@ pub fn words_of(text: Str) -> List<Word> {
 // Unicode calls º a letter, but deeds use it as a degree sign.
 fn is_letter(char: Char) -> Bool { unicode.is_letter(char) and char != 'º' }
 
-// A fraction such as 1/2 or 4½ is one number, though no call accepts it.
+// A fraction such as 1/2 or 4½ is one number, even if no call accepts it.
 fn is_in_number(text: Str, at: Size) -> Bool {
   (char, _) = text.bytes.decode_char(at) else return false
   tokens.is_in_number(text, at)

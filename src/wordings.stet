@@ -79,9 +79,7 @@ fn bearings_with_angles(words: [Word]) -> List<Span> {
 }
 
 // A fraction by itself names part of a section, as in "the N 1/2 E 1/2".
-fn begins_angle(word: Word) -> Bool {
-  word.token is :number(digits) and digits[0] < 128 and not digits.has('/')
-}
+fn begins_angle(word: Word) -> Bool { word.is_number() and not word.is_fraction() }
 
 fn is_in_angle(word: Word) -> Bool {
   match word.token {
@@ -94,25 +92,28 @@ fn is_in_angle(word: Word) -> Bool {
 
 // Returns the first number and unit at or after `from`, with any more that follow them.
 fn first_distance(words: [Word], from: Size) -> Span? {
-  first = from + try first_amount(words[from..])
-  var end = first + 2
+  var distance = try first_amount(words, from)
   loop {
-    next = if begins_with(words[end..], ["and"]) { end + 1 } else { end }
-    if not begins_with_amount(words[next..]) { return Span { first, end } }
-    end = next + 2
+    next = if begins_with(words[distance.end..], ["and"]) { distance.end + 1 } else { distance.end }
+    distance.end = end_of_amount(words, next) else return distance
   }
 }
 
-fn first_amount(words: [Word]) -> Size? {
-  for at in 0..words.size {
-    if begins_with_amount(words[at..]) { return at }
+fn first_amount(words: [Word], from: Size = 0) -> Span? {
+  for first in from..words.size {
+    if end_of_amount(words, first) is some(end) { return Span { first, end } }
   }
 
   none
 }
 
-fn begins_with_amount(words: [Word]) -> Bool {
-  words is [number, unit, ..] and number.is_number() and is_unit(unit)
+// An amount is a number, any fraction and a unit. Whatever is between the number and its fraction
+// stays in the call, so "7, 1/2 chain" is found here and then refused.
+fn end_of_amount(words: [Word], first: Size) -> Size? {
+  if not (try words.get(first)).is_number() { return none }
+  fraction = if begins_with(words[first + 1..], ["-"]) { first + 2 } else { first + 1 }
+  unit = if (try words.get(fraction)).is_fraction() { fraction + 1 } else { first + 1 }
+  if is_unit(try words.get(unit)) { unit + 1 } else { none }
 }
 
 fn is_unit(word: Word) -> Bool {

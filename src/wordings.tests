@@ -29,6 +29,17 @@ test call_in {
   "thence\u{2003}N\u{a0} 5\r\nE\t1\u{2009}rod" => "N 5 E 1 rod"
 }
 
+test "a distance keeps its fractions, however they're joined to their numbers" {
+  fraction = each("½", " ⅔", " 1/4", "-3/4")
+  distance =
+    each("4{fraction} chains", "4 chains and 10{fraction} links", "4{fraction} ch 1{fraction}'")
+  expect call_in("thence N 5 E{each("", " along the wall")} {distance} to a pin")
+    == "N 5 E {distance}"
+  expect call_in("thence North {distance}") == "North {distance}"
+}
+
+expect call_in("thence N 12\u{2009}½ E 40\r\n1/2 poles") == "N 12 ½ E 40 1/2 poles"
+
 test "some words may come between a bearing and its distance" {
   bearing = each("N 5 E", "North")
   between = each(" ", ", FOR ", "; a. distance,\nof ", " for a distance of,", ". ")
@@ -94,6 +105,9 @@ test "another bearing, another distance or a curve leaves a course unread, where
     "20 feet",
     "20'",
     "4½ chs",
+    "4 1/2 chs",
+    "4-1/2 chs",
+    "½ ch",
     "CURVE",
     "curving",
     "arc",
