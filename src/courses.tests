@@ -60,6 +60,7 @@ test "a course that could be misread is kept, unread" {
     "thence down the creek to a gum",
     "thence N 45 E 4 chains and a half",
     "thence N 45 E 4 chains and ½",
+    "thence N 45 E along 3rd to a pin",
     "thence N 45 E along Lot 7, 1/2 chain",
     "thence N 45 E 100 feet to a pin, and on 2½ poles",
     "thence N 45 E 100 feet to a stone, from which an oak bears N 95 E",

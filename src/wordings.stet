@@ -113,7 +113,19 @@ fn end_of_amount(words: [Word], first: Size) -> Size? {
   if not (try words.get(first)).is_number() { return none }
   fraction = if begins_with(words[first + 1..], ["-"]) { first + 2 } else { first + 1 }
   unit = if (try words.get(fraction)).is_fraction() { fraction + 1 } else { first + 1 }
-  if is_unit(try words.get(unit)) { unit + 1 } else { none }
+  if is_unit(try words.get(unit)) and not is_ordinal(words[unit - 1], words[unit]) {
+    unit + 1
+  } else {
+    none
+  }
+}
+
+// "3rd" is 3 rods in a call, but in a deed's own text it's more likely to be a street.
+fn is_ordinal(number: Word, suffix: Word) -> Bool {
+  suffix.is_one_of(["rd"])
+    and number.end == suffix.start
+    and number.token is :number(digits)
+    and digits[digits.size - 1].is_digit()
 }
 
 fn is_unit(word: Word) -> Bool {

@@ -124,6 +124,23 @@ test "another bearing, another distance or a curve leaves a course unread, where
   expect call_in(wording.replace(other, "it")) is not none
 }
 
+test "rd directly after a digit isn't a unit" {
+  third = each("3rd", "23RD", "3 1/3rd")
+  wording = each(
+    "thence by {third} Street N 5 E 5 chains",
+    "thence N 5 E along {third} Street, a distance of 5 chains",
+    "thence N 5 E 5 chains to {third} Street",
+  )
+  expect call_in(wording) == "N 5 E 5 chains"
+  expect call_in("thence N 5 E {each("", "along ", "4 chains ")}{third} to a pin") is none
+}
+
+test "anywhere else it's still rods" {
+  distance = each("3 rd", "3,rd", "3rds", "3rod", "3½rd")
+  expect call_in("thence N 5 E {distance}") == "N 5 E {distance}"
+  expect call_in("thence N 5 E 5 chains to {distance}") is none
+}
+
 test "a course needs its thence, its bearing and its distance, in that order" {
   wording =
     each("", "N 5 E 5 chains", "thence", "thence due", "thence N 5 E", "thence 5 chains N 5 E")

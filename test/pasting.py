@@ -22,7 +22,7 @@ GAP = r"[\s,.;]*"
 FIGURE = r"[\d½¼¾⅓⅔⅛]"
 NUMBER = rf"(?<!{FIGURE})\.?{FIGURE}+(?:[.,/]\d{FIGURE}*)*(?!{FIGURE}|[.,/]\d)"
 FRACTION = r"\s+[½¼¾⅓⅔]|(?:\s+|-)(?:1/2|1/4|3/4|1/3|2/3)"
-UNIT_WORD = word("chains?|chs?|rods?|rds?|poles?|perch|perches|feet|foot|ft|links?|lks?")
+UNIT_WORD = word(r"chains?|chs?|rods?|rds|(?<!\d)rd|poles?|perch|perches|feet|foot|ft|links?|lks?")
 AMOUNT = rf"{NUMBER}(?:{FRACTION})?{GAP}(?:{UNIT_WORD}|['’](?!['’]))"
 DISTANCE = rf"{AMOUNT}(?:{GAP}(?:{word('and')}{GAP})?{AMOUNT})*"
 MARK = rf"[-°'’\"]|{word('degrees?|deg|minutes?|min|seconds?|sec')}"
@@ -88,13 +88,13 @@ BEARINGS = ["N 45 E", "S. 2 W.", "n45°30'15\"w", "South 1 degree\nEast", "due N
             "N 95 E", "N 12½ E", "N 4°,5 E", "S 7 ¼° W", "N 77-1/2 W", "N 12⅛ E", "N ½ E"]
 DISTANCES = ["120.50 feet", "1,320 FT.", "4 chains 10 links", "4 chs., and\u00a010 lks", "7’", "20poles", "5 chains",
              "12.25 rods", "1/2 chain", "8''", "9", "40 1/2 poles", "3¾ chains", "120-1/4 ft", "2\u2009⅔ ch 10½ lks",
-             "12-½ feet", "5 1/20 chains", "12¼ poles"]
+             "12-½ feet", "5 1/20 chains", "12¼ poles", "3rd", "3 rd", "3½rd", "3 1/3rd"]
 LEAD_INS = ["", "", "for", "a distance of", "For a distance of", "along", "with Brown's fence",
             "along Lot 7, a distance of"]
 ENDINGS = ["", "to a pin", "along the (old) wall", "WITH it", "more or less"]
 OTHERS = ["along", "with", "and", "of", "a distance", "more", "Lot 7", "U.S. 40 East", "four", "Mill Rd", "(", ")", "-",
           "a 1/2\" iron rod", "10 acres", "curve", "arc", "Chord", "radius", "curving", "due", "S 1/2 W", "thenceforth",
-          "½", "2/3"]
+          "½", "2/3", "23RD Street", "rd"]
 GAPS = [" "] * 20 + [", ", ", ", "; ", "\r\n", "\u2009", "", ",", ".", ". ", " ,", " . "]
 
 
