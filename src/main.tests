@@ -1142,6 +1142,55 @@ test "a search's ends may have fractions, and its sheet keeps a call's" {
   })
 }
 
+test "a pasted deed is read despite its fractions, an and before a thence, and 3rd Street" {
+  with_server(() => {
+    description = "Beginning at an oak; "
+      + `thence S 12½ W along Brown's line 40 1/2 poles to a 1/2" pin; `
+      + "thence N 77-1/2 W 3¾ chains; and thence N 5 E 100 feet to 3rd Street"
+    deed = paste(add_abstractor("ann"), "1", 1, description)
+    expect deed.status() == 201 and rejoined(deed) == description
+    expect of_courses(deed, "call")
+      == `"S 12½ W 40 1/2 poles" "N 77-1/2 W 3¾ chains" "N 5 E 100 feet"`
+    expect of_courses(deed, "azimuth") == "693000 1017000 18000"
+    expect of_courses(deed, "distance") == "66825 24750 10000"
+  })
+}
+
+test "a course that's still in doubt is unread, and takes a typed call with a fraction" {
+  with_server(() => {
+    ann = add_abstractor("ann")
+    for description in [
+      "thence N 45 E 4 chains and a half",
+      "thence N 45 E along 3rd to a pin",
+      "thence N 45 E along Lot 7, 1/2 chain",
+      "thence N 45 E 100 feet to a pin, and on 2½ poles",
+      "thence N 45 E 100 feet to a stone, from which an oak bears N 95 E",
+    ] {
+      deed = paste(ann, "1", 1, description)
+      expect deed.status() == 201 and of_courses(deed, "call") == "null"
+    }
+
+    typed = type_in(ann, 1, 1, "N 45 E 4½ chains")
+    expect typed.status() == 200 and typed.text_at("courses.0.call") == "N 45 E 4½ chains"
+    expect of_courses(typed, "azimuth") == "162000" and of_courses(typed, "distance") == "29700"
+  })
+}
+
+test "courses that were pasted under the older rules aren't read again" {
+  with_server(() => {
+    ann = add_abstractor("ann")
+    _ = paste(ann, "1", 1, "thence N 45 E 3 rods; thence up")
+    expect is_committed(
+      "update course set wording = 'thence N 45 E 3rd; ', call = 'N 45 E 3rd' where number = 1"
+    )
+    expect is_committed("update course set wording = 'thence N 12½ E 4 chains' where number = 2")
+    kill()
+    start([])
+    expect of_courses(ann.get("/deeds/1"), "distance") == "4950 null"
+    expect all_of(ann, "{save(ann, `{"name":"a"}`)}/courses", "call") == ["N 45 E 3rd"]
+  })
+}
+
 // ## Scripts' keys
 
 fn add_key(client: TestClient, password: Str) -> Reply {

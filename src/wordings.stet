@@ -157,9 +157,12 @@ fn is_along_something(words: [Word]) -> Bool {
       or not words.any(word => word.is_number() or (is_unit(word) and not word.is_one_of(["'"]))))
 }
 
+// "And" may lead into the next "thence", but with more after it, it could be "and a half".
 fn may_follow_distance(words: [Word]) -> Bool {
   next = words.first() else return true
-  next.is_one_of(["to", "along", "with"]) or begins_with(words, ["more", "or", "less"])
+  next.is_one_of(["to", "along", "with"])
+    or begins_with(words, ["more", "or", "less"])
+    or (words.size == 1 and next.is_one_of(["and"]))
 }
 
 // Returns whether the words have another distance, or speak of a curve.

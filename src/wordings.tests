@@ -83,6 +83,8 @@ expect call_in("thence N 5 E a distance of.5 chains") == "N 5 E .5 chains"
 test "some words may follow the distance" {
   after = each(
     "; ",
+    " and",
+    "; AND,\n",
     " TO a 5/8'' rod",
     ", along Lot 7",
     " with a 20-foot alley",
@@ -94,7 +96,18 @@ test "some words may follow the distance" {
 }
 
 test "no other words may follow it" {
-  after = each(" toward a pin", " more", " and", " 10", " and 3 hands", ` 6" to a pin`, ")", "±")
+  after = each(
+    " toward a pin",
+    " more",
+    " and and",
+    " and to a pin",
+    " and (",
+    " 10",
+    " and 3 hands",
+    ` 6" to a pin`,
+    ")",
+    "±",
+  )
   expect call_in("thence N 5 E 5 chains{after}") is none
 }
 

@@ -31,7 +31,7 @@ POINT = DUE + word("north|east|south|west|[nesw]")
 ANGLE = rf"(?=\.?\d)(?!\d+/){NUMBER}(?:{GAP}(?:{NUMBER}|{MARK}))*"
 WITH_ANGLE = rf"{DUE}{word('north|south|[ns]')}{GAP}{ANGLE}{GAP}{word('east|west|[ew]')}"
 LEAD_IN = rf"{GAP}(?:{word('for')}{GAP})?(?:{phrase('a distance of')}{GAP})?"
-ENDING = rf"{GAP}(?:\Z|{word('to|along|with')}|{phrase('more or less')})"
+ENDING = rf"{GAP}(?:\Z|{word('and')}{GAP}\Z|{word('to|along|with')}|{phrase('more or less')})"
 DECIMAL_POINT = r"(?<![a-z])(?:\.[\s,.;]*|,)\Z"
 DOUBT = rf"{WITH_ANGLE}|{AMOUNT}|{word('curve|curving|arc|radius|chord')}"
 
@@ -91,7 +91,7 @@ DISTANCES = ["120.50 feet", "1,320 FT.", "4 chains 10 links", "4 chs., and\u00a0
              "12-½ feet", "5 1/20 chains", "12¼ poles", "3rd", "3 rd", "3½rd", "3 1/3rd"]
 LEAD_INS = ["", "", "for", "a distance of", "For a distance of", "along", "with Brown's fence",
             "along Lot 7, a distance of"]
-ENDINGS = ["", "to a pin", "along the (old) wall", "WITH it", "more or less"]
+ENDINGS = ["", "to a pin", "along the (old) wall", "WITH it", "more or less", "and"]
 OTHERS = ["along", "with", "and", "of", "a distance", "more", "Lot 7", "U.S. 40 East", "four", "Mill Rd", "(", ")", "-",
           "a 1/2\" iron rod", "10 acres", "curve", "arc", "Chord", "radius", "curving", "due", "S 1/2 W", "thenceforth",
           "½", "2/3", "23RD Street", "rd"]
