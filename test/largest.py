@@ -28,7 +28,7 @@ def paste(token, description, status=201):
 
 def check_descriptions(token):
     # The first makes the largest body. The others have the most words, bearings or amounts in one course.
-    for filler in ["\U0001f4d5", "(", "’", "\u0001", "N 1 ", "N1E ", "1ft", "1,", "."]:
+    for filler in ["\U0001f4d5", "(", "’", "\u0001", "N 1 ", "N1E ", "1ft", "1,", ".", "1½ft", "1-1/2", "1 ½ ", "3rd"]:
         description = ("thence N 1 E " + filler * MAX_DESCRIPTION)[:MAX_DESCRIPTION]
         assert [course["wording"] for course in paste(token, description)["courses"]] == [description]
         assert paste(token, description + filler[0], 400)["field"] == "description"
@@ -42,6 +42,18 @@ def check_descriptions(token):
     assert timed(token, "GET", "/deeds?unread=true")["items"][-1]["id"] == pasted["id"]
     typed = timed(token, "PUT", f"{path}/courses/{MAX_CALLS}", {"call": LONGEST_CALL})
     assert typed["courses"][-1]["distance"] == 12050
+
+
+def check_fractions(token):
+    # Each of these fractions is as far as it can be from the start of its number.
+    longest = "N 12".ljust(90, "\u00a0") + "½ E " + "40 1/2 poles".rjust(106, "0")
+    entered = timed(token, "POST", "/deeds", {"book": "2", "page": 1, "calls": [longest] * MAX_CALLS}, 201)
+    assert {(course["azimuth"], course["distance"]) for course in entered["courses"]} == {(45000, 66825)}
+
+    for text, status in [("1" + " " * 65_000 + "1/2 ft", 201), ("½" * 10_000, 400), ("1 1/2ft " * 8_000, 400)]:
+        timed(token, "POST", "/searches", {"name": "Long", "distance": {"min": text}}, status)
+    path = f"/deeds/{entered['id']}/courses/1/adjoiners"
+    assert call(token, "GET", f"{path}?bearing_within=0{'+' * 30_000}1/2")["items"] == []
 
 
 with running() as token:
@@ -62,3 +74,4 @@ with running() as token:
     assert timed(token, "GET", f"{search}.csv", status=422)["code"] == "too_many"
     timed(token, "DELETE", f"/deeds/{first}", status=204)
     check_descriptions(token)
+    check_fractions(token)

@@ -12,7 +12,7 @@ rng = random.Random(1)
 spellings = {}  # How each deed's book was written.
 
 # These are few and close together, so that many courses tie or sit on a range's end.
-ANGLES = [0, 1, 59, 5 * DEGREE, 5 * DEGREE + 1, 163815, 90 * DEGREE - 1, 90 * DEGREE]
+ANGLES = [0, 1, 59, 5 * DEGREE, 5 * DEGREE + 1, 5 * DEGREE + 2400, 45000, 163815, 90 * DEGREE - 1, 90 * DEGREE]
 DISTANCES = {
     "4 chains 10 links": 27060,
     "270.60 feet": 27060,
@@ -20,8 +20,14 @@ DISTANCES = {
     "300 feet": 30000,
     "20 rods": 33000,
     "500 links": 33000,
+    "20½ poles": 33825,
+    "5 chains 12-1/2 links": 33825,
+    "338.25 feet": 33825,
+    "4 2/3 chains": 30800,
+    "308 feet": 30800,
     "1,320 ft": 132000,
 }
+FRACTIONS = {2400: ["⅔", " 2/3"], 1800: [" ½°", "-1/2"]}  # By their arcseconds.
 
 # Each book's spellings, in the order that the books sort in.
 BOOKS = [["2", "002"], ["9", " 9 "], ["10"], ["10a", "10A"], ["DB 9", "db  09"], ["DB 10"]]
@@ -29,6 +35,8 @@ SORT_FIELDS = ["book", "page", "deed_id", "number", "call", "azimuth", "distance
 
 
 def written(angle):
+    if angle % DEGREE in FRACTIONS and rng.random() < 0.5:
+        return f"{angle // DEGREE}{rng.choice(FRACTIONS[angle % DEGREE])}"
     return f"{angle // DEGREE}°{angle // 60 % 60}'{angle % 60}\""
 
 
