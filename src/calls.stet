@@ -201,6 +201,7 @@ fn arcseconds_of(words: [Token]) -> Int {
     count = digits.bytes.parse_digits(10) else fail Refusal.bad_angle
     if count > place.most { fail Refusal.bad_angle }
     total += count * place.arcseconds
+    prove as_pieces(rest[1..]) == as_pieces(rest)[1..]
     if place is :degrees and take_fraction(rest[1..]) is some((twelfths, after)) {
       if not tokens.skip(after, place.marks).is_empty() { fail Refusal.bad_angle }
       return total + twelfths * bearings.degree / 12
@@ -246,6 +247,7 @@ fn distance_of(words: [Token]) -> Distance {
     invariant if left is some(length) { whole == some(done + length) } else { whole is none }
 
     [:number(number), ..] = rest else fail Refusal.bad_distance
+    prove as_pieces(rest[1..]) == as_pieces(rest)[1..]
     (twelfths, from_unit) = take_fraction(rest[1..]) else (0, rest[1..])
     [:word(word), ..] = from_unit else fail Refusal.bad_distance
     unit = unit_of(word) else fail Refusal.bad_distance
