@@ -249,3 +249,29 @@ pub proof fn a_stray_comma_is_refused(text: [u8], cut: Int) {
     if spelling.is_stray_comma(plain, comma) { spelling.keeps_stray_comma(plain, comma, 0) }
   }
 }
+
+// A line isn't moved by writing it with a fraction: 12 1/2 degrees is the angle that 12 30 is.
+pub proof fn a_fraction_of_a_degree_is_its_minutes(
+  degrees: Piece,
+  fraction: Piece,
+  minutes: Piece,
+) {
+  require fraction.is_number, spelling.is_fraction(fraction.text)
+  require whole_number([minutes], 59) is some(count)
+    and count * denominator(fraction) == 60 * numerator(fraction)
+  claim angle([degrees, fraction]) == angle([degrees, minutes])
+}
+
+// Nor is a fraction of a unit ever dropped or rounded.
+pub proof fn a_fraction_of_a_unit_is_exact(whole: Piece, fraction: Piece, name: Piece) {
+  require fraction.is_number, spelling.is_fraction(fraction.text)
+  claim if distance([whole, fraction, name]) is some(length) {
+    thousandths(whole.text) is some(count)
+      and unit(name) is some(size)
+      and (1_000 * length - count * size) * denominator(fraction)
+        == 1_000 * size * numerator(fraction)
+  }
+}
+
+spec fn numerator(fraction: Piece) -> Int { decimal_at(fraction.text, 0) }
+spec fn denominator(fraction: Piece) -> Int { decimal_at(fraction.text, 2) }
