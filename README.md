@@ -66,6 +66,8 @@ Send a session's token or a script's key as a bearer token. In replies, azimuths
 | `GET /deeds/:id/courses/:number/adjoiners`, `…/adjoiners.csv` | `?bearing_within=&distance_within=&sort=` | Session or key |
 
 - **A call** is a bearing and a distance, and may begin with "thence". A bearing is like `N 45°30'15" E`, `N 45-30-15 E`, `South 2 degrees West` or `due north`. A distance is in chains, links, rods (or poles or perches) and feet, as in `1,320.50 ft` or `4 chains 10 links`.
+- **A fraction** may follow a whole number before any unit of distance, or an angle's degrees if no minutes or seconds follow, as in `N 12½° E 40 1/2 poles`. It's ½, ¼, ¾, ⅓ or ⅔, directly after the number or with only white space between them. It may also be one of those five in figures, with only white space or only a hyphen between them, as in `120-1/4 feet`. Any other fraction is refused, and so is one that follows a decimal or has no whole number before it, so half a chain is `0½ chain`. This goes for `calls`, typed calls, pasted courses, a range's ends and tolerances. A `call` keeps its fraction as written, and stored courses aren't read again.
+- **Nothing is rounded,** so a distance that isn't a whole number of hundredths of a foot is refused, such as `12.25 poles`, `12¼ poles` or `10⅓ feet`.
 - **A comma with a digit directly after it** is refused, unless it directly follows a letter, as in `E,5 chains`, or marks thousands, as in `1,320`. A degree sign isn't a letter. So `E ,5 chains` and `45°,5` get 400, in a call, a range's end or a tolerance. Deeds and searches that were stored before this rule stay as they were read.
 - **A search's bearings** run clockwise from `from` to `to`, and each is an azimuth such as `355°30'` or a quadrant bearing. Its `direction` is `as_written`, which is the default, `reversed` or `either`. A result `is_reversed` if it matched from its other end.
 - **`sort`** lists any of `book`, `page`, `deed_id`, `number`, `call`, `azimuth` and `distance`, with a minus sign for descending. Results follow those fields, and a minus sign turns only the one that it's on. Results that tie on all of them, or that have no `sort`, are in ascending order of book, page, entry (`deed_id`) and course (`number`). So `sort=-book,-page` lists the latest recording first, with each deed's courses first to last.
@@ -97,10 +99,14 @@ A pasted deed shows its `opening`, and each course's `wording` and `is_typed`. A
 A course is read if it has a bearing and then a distance, each spelled as in a call, and all of these hold:
 - The bearing directly follows "thence", or it has an angle and follows white space.
 - Between the two is nothing, "for", "a distance of" or "for a distance of". After a bearing with an angle there may instead be text that begins with "along" or "with", if it ends with "distance of" or has no digit and no word for a unit.
-- After the distance the wording ends, or goes on with "to", "along", "with" or "more or less".
+- After the distance the wording ends, or ends with just "and", or goes on with "to", "along", "with" or "more or less".
 - The rest has no other bearing with an angle, no number directly followed by a unit, and none of the words curve, curving, arc, radius and chord.
 
 Case, white space, commas, periods and semicolons around these words don't matter, except that what could be a decimal point can't come just before the distance, as in `of ,5 chains` or `of . 5 chains`.
+
+A bearing that a call would refuse, such as `N 95 E`, still counts as a bearing with an angle, here and in the opening. One with only a fraction, as in "the N 1/2 E 1/2", names part of a section and doesn't.
+
+In a pasted course, `rd` directly after a digit, as in `3rd`, isn't a unit or a word for one. Everywhere else it's still rods, so `N 45 E 3rd` in `calls` is 3 rods.
 
 The course's `call` is its bearing, a space and its distance, as written, without the punctuation around them, and with each run of white space as one space. Searches, adjoiners and sheets treat it like any other.
 
@@ -114,12 +120,13 @@ A build from before pasting can't show an unread course, so don't go back to one
 ## What's proved, and what's tested
 The numbers are those of the rules in NOTES.md. A proof sees which functions are called, and with what. It doesn't see what a SQL statement does, and it trusts Stet's libraries.
 
-**Reading calls (1, 2)**
+**Reading calls (1, 2, 15, 16)**
 - Proved for every text: a call, a range's end or a tolerance is accepted just if it fits the grammar in src/spelling.stet and src/grammar.stet, and is then read as what that says it means. No text has two meanings, and none makes a reader panic.
 - Proved: each quadrant's angle becomes the spec's azimuth, below 1,296,000, and due north is 0 on either side. Chains, rods, feet and links add up exactly, and nothing is rounded.
+- Proved: degrees with a fraction are the same angle as those degrees with that many minutes. If a number, a fraction and a unit are accepted as a distance, it's exactly that long. That searches and adjoiners then find the line like any other is only tested, by test/model.py.
 - Proved: no digit or letter is dropped when a text is split into words, and a text with a broken decimal such as `45. 30` is refused.
 - Proved: a text is refused if a comma in it has a digit directly after it, unless the comma directly follows a letter from A to Z, or has a digit before it and just three after it. The grammar also refuses some of that last kind, such as `0,500`.
-- Only tested: that the grammar has the spellings that deeds use, and which reason a refusal gives.
+- Only tested: that the grammar has the spellings that deeds use, that the spellings from before fractions mean what they did, and which reason a refusal gives.
 - Checked at run time: the database refuses an azimuth that's out of range, or a negative distance.
 
 **Searches and adjoiners (3, 4)**
