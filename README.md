@@ -123,7 +123,7 @@ The numbers are those of the rules in NOTES.md. A proof sees which functions are
 **Reading calls (1, 2, 15, 16)**
 - Proved for every text: a call, a range's end or a tolerance is accepted just if it fits the grammar in src/spelling.stet and src/grammar.stet, and is then read as what that says it means. No text has two meanings, and none makes a reader panic.
 - Proved: each quadrant's angle becomes the spec's azimuth, below 1,296,000, and due north is 0 on either side. Chains, rods, feet and links add up exactly, and nothing is rounded.
-- Proved: degrees with a fraction are the same angle as those degrees with that many minutes. If a number, a fraction and a unit are accepted as a distance, it's exactly that long. That searches and adjoiners then find the line like any other is only tested, by test/model.py.
+- Proved, for any number and each of the five fractions: an angle such as `12 1/2` is the same as `12 30`, and a distance such as `40 1/2 poles` is exactly that long or is refused. It's only tested that `12½` and `12-1/2` are the same as `12 1/2`, and that searches and adjoiners then find the line like any other.
 - Proved: no digit or letter is dropped when a text is split into words, and a text with a broken decimal such as `45. 30` is refused.
 - Proved: a text is refused if a comma in it has a digit directly after it, unless the comma directly follows a letter from A to Z, or has a digit before it and just three after it. The grammar also refuses some of that last kind, such as `0,500`.
 - Only tested: that the grammar has the spellings that deeds use, that the spellings from before fractions mean what they did, and which reason a refusal gives.
