@@ -120,12 +120,15 @@ A build from before pasting can't show an unread course, so don't go back to one
 ## What's proved, and what's tested
 The numbers are those of the rules in NOTES.md. A proof sees which functions are called, and with what. It doesn't see what a SQL statement does, and it trusts Stet's libraries.
 
+For a pasted course, the proofs about reading cover only the words that were picked out as its `call`. No proof says that those are the right words, or that every line in the description became a course.
+
 **Reading calls (1, 2, 15, 16)**
 - Proved for every text: a call, a range's end or a tolerance is accepted just if it fits the grammar in src/spelling.stet and src/grammar.stet, and is then read as what that says it means. No text has two meanings, and none makes a reader panic.
 - Proved: each quadrant's angle becomes the spec's azimuth, below 1,296,000, and due north is 0 on either side. Chains, rods, feet and links add up exactly, and nothing is rounded.
-- Proved, for any number and each of the five fractions: an angle such as `12 1/2` is the same as `12 30`, and a distance such as `40 1/2 poles` is exactly that long or is refused. It's only tested that `12½` and `12-1/2` are the same as `12 1/2`, and that searches and adjoiners then find the line like any other.
-- Proved: no digit or letter is dropped when a text is split into words, and a text with a broken decimal such as `45. 30` is refused.
-- Proved: a text is refused if a comma in it has a digit directly after it, unless the comma directly follows a letter from A to Z, or has a digit before it and just three after it. The grammar also refuses some of that last kind, such as `0,500`.
+- Proved, once a text has been split into a number and one of the five fractions: a fraction of a degree is the same as its minutes, so 12½° is 12°30'. A distance such as 40½ poles is exactly that long, or is refused.
+- Proved: no digit or letter is dropped when a call, a range's end or a tolerance is split into words. One that has a broken decimal, such as `45. 30`, is refused.
+- Proved: one that has a comma directly before a digit, as in `E ,5 chains`, is refused too. The exceptions are a comma directly after a letter from A to Z, and a comma with a digit before it and just three after it, as in `1,320`.
+- Only tested: that `12½`, `12 1/2` and `12-1/2` are all accepted as the same number, and that searches and adjoiners find such a line like any other.
 - Only tested: that the grammar has the spellings that deeds use, that the spellings from before fractions mean what they did, and which reason a refusal gives.
 - Checked at run time: the database refuses an azimuth that's out of range, or a negative distance.
 
@@ -141,8 +144,9 @@ The numbers are those of the rules in NOTES.md. A proof sees which functions are
 
 **Pasted deeds and typed calls (12, 13)**
 - Proved: the opening that's cut from a description and the wordings of the courses that are inserted, joined in order, are exactly the text that was pasted. Typing a call saves the course that was fetched with the same number and wording.
-- Proved: each course that's inserted or saved has the azimuth and distance that its `call` means, or else has none of the three. A typed call is accepted just if it would be in `calls`, and the course is unread or was typed before.
-- Only tested: where a description is cut, which courses are read, and which of their words become the `call`. test/pasting.py compares those with a plain model of the rules above.
+- Proved: each course that's inserted or saved has the azimuth and distance that its `call` means, or else has none of the three.
+- Proved: a typed call is read like one of `calls`, and is only saved on a course that's unread or was typed before.
+- Only tested: where a description is cut, whether its opening is really course 1, which courses are read, and which of their words become the `call`. test/pasting.py compares those with a plain model of the rules above. REVIEWS.md has a bug here that the model misses.
 - Only tested: the SQL that stores the opening, fetches the course to type, leaves unread courses out of results and lists their deeds, and that a reply shows what's stored. `stet test` rejects a statement that updates an opening or a wording.
 - Checked at run time: the database refuses a course that has only some of a call, an azimuth and a distance.
 
