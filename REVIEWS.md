@@ -57,3 +57,56 @@ Each of these follows README.md or NOTES.md, but could hurt an abstractor.
 6. **A deed that's entered twice adjoins itself.**
 7. **One caller can slow the others.** 32 pages of `sort=call` at once, over a million courses, took a small sheet from 0.01 s to 5 s.
 8. **The server's log shows who saved a search, and when,** though not what it's for.
+
+## 2027-01-07, again, at ab69b54
+The code is the same as in the review above, so its bug is still open.
+
+### What was tried
+All of it was on the built server, with Postgres, in places where that review didn't look.
+- **Upgrading.** Deeds, searches, a session and a key from an early build (b43a559) were the same under this build. 6,000 generated calls were read or refused just as by the build before fractions (c0461d8). 2,000 of them were pasted too, and meant the same, apart from those like `3rd`.
+- **A failing database.** With its connections cut at random, 500 deeds that were retried under an `idempotency-key` were each stored once and whole. Each of 100 sheets was whole or got 503.
+- **Two copies on one database,** with up to 64 writers. Retries, revoked keys, new passwords and disabling all held across the copies.
+- **Odd requests:** books, page numbers, sorts, another list's `after`, query strings, names and the cells of a sheet. Pages agreed with sheets when the text columns had an English collation.
+- **200,000 deeds,** with searches and lists paged to their ends, and 64 sheets of 64,000 courses at once.
+- About 50 more descriptions, README.md's examples, guessed passwords, and starting with a taken name or a short password for the admin.
+
+That found two small bugs. Neither loses data or stores a wrong line. No sheet was opened in a spreadsheet.
+
+### Bug: a pasted course is left unread because a word ends in an accented letter
+`thence N 45 E along the land of José. 100 feet to a pin`, as a `description`
+- Right: it's read as `N 45 E 100 feet`, as it is with `Jose`. By NOTES.md, a period that ends a word can't be a decimal point, and a pasted word is a run of letters of any alphabet.
+- Got: one unread course. It's listed as unread, and can be typed.
+
+`José,100 feet` is unread too, while `Jose,100 feet` is read. README.md allows a comma that directly follows a letter.
+
+### Bug: some errors don't name the field that's at fault
+README.md says that an error has "the `field` if one is at fault". Each of these gets 400 with no `field`, though `limit=0` and a blank `book` name theirs.
+
+| Request | Right `field` | The `error` that it got |
+|-|-|-|
+| `GET /searches/:id/courses?sort=page,` | `sort` | `expected a name at byte 5` |
+| The same with `sort=Book` | `sort` | `there's no field named Book` |
+| The same with `after=zzz` | `after` | `after has to be the value of next from an earlier page in this order` |
+| `POST /deeds` with the book `"a\u0000b"` | `book` | `a value is invalid` |
+| `POST /searches` with the name `"a\u0000"` | `name` | `a value is invalid` |
+| `POST /abstractors` with the password `x` | `password` | `the password is too short. It needs at least 8 characters` |
+
+### For the owner to decide
+Each of these follows the written rules, or isn't covered by them, but could hurt an abstractor.
+1. **A pasted course can be read with the wrong bearing.** Its deed isn't listed as unread, the call can't be typed over, and the true line is never found.
+
+   | After `thence` | Read as |
+   |-|-|
+   | `West along County Road N 50 E 330 feet to a pin` | `N 50 E 330 feet` |
+   | `East along U. S. 40 East 120 feet`, with a space in `U. S.` | `S. 40 East 120 feet` |
+   | `West along the line of Township 2 North, 3 East, a distance of 330 feet` | `North, 3 East 330 feet` |
+   | `at right angles to the line N 45 E 100 feet` | `N 45 E 100 feet` |
+   | `N 45 E along the road to a stone; then West 100 feet to a pin` | `N 45 E 100 feet` |
+   | `North to a gum, and S 78 E 62 poles` | Just `S 78 E 62 poles` |
+
+2. **A distance that's restated in another unit is doubled.** `N 45 E 20 rods, 330 feet` is stored as 660 feet in `calls`, and a pasted course takes both as its distance too.
+3. **Some deeds can't leave the unread list without a false call.** `Beginning at a stone, from which an oak bears N 10 W 20 links; thence …` has an unread course 1 that isn't a line. So does an opening with `U.S. 40 East`, or with `Brown's 40 East corner`, where the `s` counts as south. Nothing marks a course as checked, and a typed call can be corrected but not taken back.
+4. **A tie line is stored like a boundary.** In `Commencing at the corner; thence North 660 feet to the point of beginning; thence …`, the 660 feet is course 1, so it can give false adjoiners.
+5. **An `idempotency-key` lasts a day,** which README.md doesn't say. Once its stored time was moved back a day, a retry entered the deed again.
+6. **Paging is slow in some sorts.** Among a million courses, a search across north that found 64,000 took 34 s by pages with `sort=azimuth`, and 0.5 s as a sheet. A search for all of them took 0.8 s a page with `sort=call`, which would be about 25 minutes in all, and is too large for a sheet. With no `sort` it took 39 s in all.
+7. **A book with an invisible character isn't found by its name.** `12` with a zero-width space (U+200B) after it, as copying from a web page can leave, is stored, and isn't in `GET /deeds?book=12`.
