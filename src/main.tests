@@ -970,6 +970,78 @@ test "a deed from before pasting is shown as it was, and so is a new one with ca
   )
 }
 
+// ## Lines that pasting could lose or misread
+
+// Pastes a deed whose first course has no "thence", and returns its id.
+fn paste_with_unread_first_course(client: TestClient, first: Str) -> Int {
+  deed = paste(client, "1", 1, "{first} 40 poles to a gum; thence S 78 E 62 poles")
+  expect deed.status() == 201 and deed.text_at("opening") == ""
+  expect of_courses(deed, "azimuth") == "null 367200"
+  expect of_courses(deed, "distance") == "null 102300"
+  deed.int_at("id")
+}
+
+test "a bearing that's spelled as no call may be is still noticed in a description" {
+  with_server(() => {
+    ann = add_abstractor("ann")
+    for bearing in [
+      "N 121/2 E",
+      "N 12 1\u{2044}2 E",
+      "N 45 degrees and 30 minutes E",
+      "N 45 deg. 30 mins. E",
+      "N 45 degs. E",
+      "N 45d 30m E",
+      "N 45\u{2da}30' E",
+      "N 45°30‘15“ E",
+      "N 45°30´ E",
+      "N 45\u{2013}30 E",
+      "N 45* 30' E",
+      "N 45o E",
+      "N 45:30 E",
+    ] {
+      _ = paste_with_unread_first_course(ann, "Beginning at an oak, and on {bearing}")
+      witnessed = "thence N 45 E 100 feet to a stone, from which an oak bears {bearing}"
+      expect of_courses(paste(ann, "1", 1, witnessed), "call") == "null"
+      expect enter(ann, "1", 1, ["{bearing} 40 poles"]).status() == 400
+    }
+  })
+}
+
+test "an opening that runs some distance is listed as an unread course, until it's typed" {
+  with_server(() => {
+    ann = add_abstractor("ann")
+    for runs in ["running N 121/2 E", "running North", "running N ½ E", "RUNS down the creek"] {
+      id = paste_with_unread_first_course(ann, "Beginning at an oak and {runs}")
+      expect all_of(ann, "/deeds?unread=true", "id") == ["{id}"]
+      typed = type_in(ann, id, 1, "North 40 poles")
+      expect typed.status() == 200 and of_courses(typed, "azimuth") == "0 367200"
+      expect of_courses(typed, "distance") == "66000 102300"
+      expect all_of(ann, "/deeds?unread=true", "id") == []
+    }
+  })
+}
+
+test "an opening that only says where to begin is kept" {
+  with_server(() => {
+    ann = add_abstractor("ann")
+    for (opening, wording) in [
+      (
+        "BEGINNING on Elm Street, 100 feet east of Oak Avenue; RUNNING ",
+        "THENCE North 100 feet to the East line",
+      ),
+      (
+        "Beginning at the corner of the N 1/2 E 1/2 of Section 9; ",
+        "thence North 100' to the East line",
+      ),
+      ("Beginning on Bull Run 20 poles below the mill; ", "thence due North 100 feet"),
+    ] {
+      deed = paste(ann, "1", 1, "{opening}{wording}")
+      expect deed.text_at("opening") == opening
+      expect of_courses(deed, "azimuth") == "0" and of_courses(deed, "distance") == "10000"
+    }
+  })
+}
+
 // ## Typed calls
 
 fn type_in(client: TestClient, deed_id: Int, number: Int, call: Str) -> Reply {
