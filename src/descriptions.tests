@@ -14,8 +14,10 @@ test cuts {
   ""                                         => none
 }
 
+fn without_thence(text: Str) -> Text { text.replace("e", "é").replace("E", "É") }
+
 test "the pieces of any text join up to it, and each has one thence" (texts: List<Text>) {
-  text = texts.map(piece => "{piece.replace("e", "é").replace("E", "É")} thence ").join("")
+  text = texts.map(piece => "{without_thence(piece)} thence ").join("")
   parts = split(text) else {
     expect texts.is_empty()
     return
@@ -23,4 +25,35 @@ test "the pieces of any text join up to it, and each has one thence" (texts: Lis
 
   expect parts.opening + parts.wordings.join("") == text
   expect parts.wordings.count(wording => wording.starts_with("thence ")) == texts.size
+}
+
+type AngleWord = deg | min | sec
+type Letter = u8 where 'a' <= it <= 'z'
+
+// What may follow an angle's first number. Any one character is a digit, a mark, a letter or a gap.
+type AnglePart = figures(u16) | character(Char) | conjunction | word(AngleWord, List<Letter>)
+
+fn AnglePart.written(self) -> Text {
+  match self {
+    :figures(number) => "{number}"
+    :character(char) => "{char} "
+    :conjunction => "and "
+    :word(start, rest) => "{start.name}{rest.map(letter => "{Char(letter)}").join("")} "
+  }
+}
+
+test "a first course is never left in the opening, however its angle is written" (
+  degrees: u16,
+  parts: List<AnglePart>,
+) {
+  angle = "{degrees} {parts.map(part => part.written()).join("")}"
+  first = "At an oak, and on {each("N", "south")} {angle} {each("E", "West")} to a gum; "
+  expect cuts("{first}thence on") == "|{first}|thence on"
+}
+
+test "nor is one that runs some distance, whatever its bearing" (before: Text, bearing: Text) {
+  distance = each("40 poles", "4½ chs", "120.5'")
+  first =
+    "{without_thence(before)} {each("running", "Runs")} {without_thence(bearing)} {distance}; "
+  expect cuts("{first}thence on") == "|{first}|thence on"
 }

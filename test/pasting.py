@@ -20,16 +20,20 @@ def phrase(text):
 
 GAP = r"[\s,.;]*"
 FIGURE = r"[\d½¼¾⅓⅔⅛]"
-NUMBER = rf"(?<!{FIGURE})\.?{FIGURE}+(?:[.,/]\d{FIGURE}*)*(?!{FIGURE}|[.,/]\d)"
+NUMBER = rf"(?<!{FIGURE})\.?{FIGURE}+(?:[.,/⁄]\d{FIGURE}*)*(?!{FIGURE}|[.,/⁄]\d)"
 FRACTION = r"\s+[½¼¾⅓⅔]|(?:\s+|-)(?:1/2|1/4|3/4|1/3|2/3)"
 UNIT_WORD = word(r"chains?|chs?|rods?|rds|(?<!\d)rd|poles?|perch|perches|feet|foot|ft|links?|lks?")
 AMOUNT = rf"{NUMBER}(?:{FRACTION})?{GAP}(?:{UNIT_WORD}|['’](?!['’]))"
 DISTANCE = rf"{AMOUNT}(?:{GAP}(?:{word('and')}{GAP})?{AMOUNT})*"
-MARK = rf"[-°'’\"]|{word('degrees?|deg|minutes?|min|seconds?|sec')}"
+MARK = rf"(?!{FIGURE})[^a-z\s,.;]"
 DUE = rf"(?:{word('due')}{GAP})?"
 POINT = DUE + word("north|east|south|west|[nesw]")
-ANGLE = rf"(?=\.?\d)(?!\d+/){NUMBER}(?:{GAP}(?:{NUMBER}|{MARK}))*"
-WITH_ANGLE = rf"{DUE}{word('north|south|[ns]')}{GAP}{ANGLE}{GAP}{word('east|west|[ew]')}"
+BELOW_ONE = rf"\.?(?:[½¼¾⅓⅔⅛]|1[/⁄]2|2/3)(?!{FIGURE}|[.,/⁄]\d)"  # Those that are drawn below.
+BY_ITSELF = rf"{BELOW_ONE}(?!{GAP}(?:{MARK}|deg))"
+ANGLE_START = rf"{word('north|south|[ns]')}{GAP}(?!{BY_ITSELF}){NUMBER}"
+IN_ANGLE = rf"(?!{ANGLE_START}|[ew])(?:{NUMBER}|{MARK}|{word('[a-z]|and|(?:deg|min|sec)[a-z]*')})"
+WITH_ANGLE = rf"{DUE}{ANGLE_START}(?:{GAP}{IN_ANGLE})*{GAP}{word('east|west|[ew]')}"
+RUNS = rf"(?s){word('running|runs')}.*{AMOUNT}"
 LEAD_IN = rf"{GAP}(?:{word('for')}{GAP})?(?:{phrase('a distance of')}{GAP})?"
 ENDING = rf"{GAP}(?:\Z|{word('and')}{GAP}\Z|{word('to|along|with')}|{phrase('more or less')})"
 DECIMAL_POINT = r"(?<![a-z])(?:\.[\s,.;]*|,)\Z"
@@ -78,7 +82,7 @@ def as_entered(token, text):
 def expected(token, text):
     opening, *wordings = re.split(f"(?i)(?={word('thence')})", text)
     calls = [written_call(wording) for wording in wordings]
-    if re.search(WITH_ANGLE, opening.lower()):
+    if re.search(WITH_ANGLE, opening.lower()) or re.search(RUNS, opening.lower()):
         opening, wordings, calls = "", [opening, *wordings], [None, *calls]
     return opening, [{**as_entered(token, written), "number": at + 1, "wording": wording, "is_typed": False}
                      for at, (wording, written) in enumerate(zip(wordings, calls))]
@@ -86,6 +90,8 @@ def expected(token, text):
 
 BEARINGS = ["N 45 E", "S. 2 W.", "n45°30'15\"w", "South 1 degree\nEast", "due N 5-30 E", "North", "due west", "E.",
             "N 95 E", "N 12½ E", "N 4°,5 E", "S 7 ¼° W", "N 77-1/2 W", "N 12⅛ E", "N ½ E"]
+ODD_BEARINGS = ["N 121/2 E", "S 12 1⁄2 W", "N 1⁄2 E", "N ½° E", "S 1/2 deg. W", "N 0½ E", "N 45 degs. and 30 mins. E",
+                "S 45d 30m 15s W", "N 45˚30‘15“ E", "N 45–30 W", "S 45* E", "N 45:30 E", "N 45 by E", "N 45"]
 DISTANCES = ["120.50 feet", "1,320 FT.", "4 chains 10 links", "4 chs., and\u00a010 lks", "7’", "20poles", "5 chains",
              "12.25 rods", "1/2 chain", "8''", "9", "40 1/2 poles", "3¾ chains", "120-1/4 ft", "2\u2009⅔ ch 10½ lks",
              "12-½ feet", "5 1/20 chains", "12¼ poles", "3rd", "3 rd", "3½rd", "3 1/3rd"]
@@ -94,7 +100,7 @@ LEAD_INS = ["", "", "for", "a distance of", "For a distance of", "along", "with 
 ENDINGS = ["", "to a pin", "along the (old) wall", "WITH it", "more or less", "and"]
 OTHERS = ["along", "with", "and", "of", "a distance", "more", "Lot 7", "U.S. 40 East", "four", "Mill Rd", "(", ")", "-",
           "a 1/2\" iron rod", "10 acres", "curve", "arc", "Chord", "radius", "curving", "due", "S 1/2 W", "thenceforth",
-          "½", "2/3", "23RD Street", "rd"]
+          "½", "2/3", "23RD Street", "rd", "running", "RUNS", "Run", "Section 9"]
 GAPS = [" "] * 20 + [", ", ", ", "; ", "\r\n", "\u2009", "", ",", ".", ". ", " ,", " . "]
 
 
@@ -103,7 +109,11 @@ def joined(parts):
 
 
 def noise(most):
-    return rng.choices(OTHERS * 3 + BEARINGS + DISTANCES, k=rng.randint(0, most))
+    return rng.choices(OTHERS * 3 + BEARINGS + ODD_BEARINGS + DISTANCES, k=rng.randint(0, most))
+
+
+def random_opening():
+    return joined([*noise(2), rng.choice(["", "running", "RUNS"]), *noise(2), rng.choice(["", "40 poles"])])
 
 
 def random_wording():
@@ -116,7 +126,7 @@ def random_wording():
 with running() as session:
     read = total = 0
     for _ in range(200):
-        text = joined(noise(4)) + " ".join(["", *(random_wording() for _ in range(100))])
+        text = random_opening() + " ".join(["", *(random_wording() for _ in range(100))])
         deed = call(session, "POST", "/deeds", {"book": "2", "page": 1, "description": text}, 201)
         opening, courses = expected(session, text)
         assert deed["opening"] == opening and len(deed["courses"]) == len(courses), text
