@@ -1,8 +1,7 @@
 # Notes
 
 ## Open questions
-1. Should `12¼ poles` or `10⅓ feet` be accepted? Neither is a whole number of hundredths of a foot, so by rule 2 they're refused, as `12.25 poles` is, or left unread if they were pasted. That goes for ¼ and ¾ of a rod or a link, and for thirds of a foot.
-2. Is `N 1/2 E` or `N ½ E` one of the refused bearings that count as a "bearing with an angle" in a pasted description? It's still taken not to be, since it's usually part of a section, as in "the N 1/2 E 1/2".
+1. When is a fraction below 1 "by itself", and so not an angle in a pasted description? It's taken to be unless a mark, or a word that begins with "deg", comes next. So `N ½° E` counts as a bearing with an angle, and "the S 1/2 S.W. 1/4" and "the N 1/2 Sec. 9, T2N, R3E" don't.
 
 ## Rules that always hold
 1. A call is stored with the azimuth that its bearing means, from 0 up to but not including 1,296,000, and due north is 0 on either side.
@@ -42,6 +41,8 @@
 - Sorting by azimuth goes by the stored number, so 5° comes before 355° even in a search across north.
 - Books are found and sorted without regard to the case of A to Z, extra spaces or leading zeros, and book 9 comes before book 10. A no-break space, or any other of Unicode's, counts as a space. A page is a whole number from 1.
 - In a pasted description, a word is a run of letters of any alphabet, and any of Unicode's spaces is white space. A number is written in figures, which include `½`, so "twenty feet" isn't a number and a unit. Nor is `20-foot`, but `50'` is.
+- In a pasted description, a mark is any other character but a comma, a period or a semicolon. The points of the compass are north, east, south and west, and their initials.
+- A pasted bearing with an angle begins at the last north or south that it can. So `thence along U.S. 40, N 5 E 1 rod` has just one, and is read.
 - In a pasted course, `rd` directly after a digit isn't a unit, even in `3 1/2rd`. It's still rods in `3½rd`, `3 rd` and `3rds`.
 - A pasted course's wording may end with just "and" after its distance, even if it's the last course.
 - A description that has a NUL character is refused, since it couldn't be stored as it is.

@@ -91,7 +91,7 @@ api -X PUT $URL/deeds/3/courses/2 --json '{"call": "S 10 E 200 feet"}'
 **A course with no "thence" needs one added** before you paste. Otherwise it's taken as part of the course before it, or of the opening.
 
 ### Courses
-Each whole word "thence", in any case, begins a course, whose `wording` runs to the next one or the end. What comes before the first is the deed's `opening`. If that has a bearing with an angle, it's course 1 instead, unread, and `opening` is empty. A description with no "thence", or with over 2,000 courses, gets 400.
+Each whole word "thence", in any case, begins a course, whose `wording` runs to the next one or the end. What comes before the first is the deed's `opening`. If that has a bearing with an angle, or has a number and a unit anywhere after the word "running" or "runs", it's course 1 instead, unread, and `opening` is empty. Any other first course stays in the opening with no warning, as in `Beginning at an oak, North 40 poles` or `running North forty poles`. A description with no "thence", or with over 2,000 courses, gets 400.
 
 A pasted deed shows its `opening`, and each course's `wording` and `is_typed`. A deed that was entered by `calls` doesn't have those.
 
@@ -104,7 +104,7 @@ A course is read if it has a bearing and then a distance, each spelled as in a c
 
 Case, white space, commas, periods and semicolons around these words don't matter, except that what could be a decimal point can't come just before the distance, as in `of ,5 chains` or `of . 5 chains`.
 
-A bearing that a call would refuse, such as `N 95 E`, still counts as a bearing with an angle, here and in the opening. One with only a fraction, as in "the N 1/2 E 1/2", names part of a section and doesn't.
+**A bearing with an angle,** here and in the opening, is north or south, a number, and then east or west. After the number there may be only numbers, marks, single letters, "and", and words that begin with "deg", "min" or "sec". So it counts even if a call would refuse it, like `N 95 E`, `N 121/2 E` or `N 45d 30m E`, though it's then never read. One with any other word, like `N forty E` or `N 45 dgs. E`, is overlooked. A fraction below 1 by itself, as in "the N 1/2 E 1/2", names part of a section and isn't an angle.
 
 In a pasted course, `rd` directly after a digit, as in `3rd`, isn't a unit or a word for one. Everywhere else it's still rods, so `N 45 E 3rd` in `calls` is 3 rods.
 
@@ -146,7 +146,7 @@ For a pasted course, the proofs about reading cover only the words that were pic
 - Proved: the opening that's cut from a description and the wordings of the courses that are inserted, joined in order, are exactly the text that was pasted. Typing a call saves the course that was fetched with the same number and wording.
 - Proved: each course that's inserted or saved has the azimuth and distance that its `call` means, or else has none of the three.
 - Proved: a typed call is read like one of `calls`, and is only saved on a course that's unread or was typed before.
-- Only tested: where a description is cut, whether its opening is really course 1, which courses are read, and which of their words become the `call`. test/pasting.py compares those with a plain model of the rules above. REVIEWS.md has a bug here that the model misses.
+- Only tested: where a description is cut, whether its opening is really course 1, which courses are read, and which of their words become the `call`. test/pasting.py compares those with a plain model of the rules above.
 - Only tested: the SQL that stores the opening, fetches the course to type, leaves unread courses out of results and lists their deeds, and that a reply shows what's stored. `stet test` rejects a statement that updates an opening or a wording.
 - Checked at run time: the database refuses a course that has only some of a call, an azimuth and a distance.
 

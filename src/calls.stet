@@ -180,10 +180,6 @@ table Place | arcseconds: Int | most: Int | marks: [Str] {
   seconds   | 1               | 59        | ["\"", "seconds", "second", "sec"]
 }
 
-pub fn is_angle_mark(word: Str) -> Bool {
-  word == "-" or Place.all.any(place => place.marks.any(mark => mark == word))
-}
-
 // Reads degrees, and then either a fraction or any minutes and seconds. A mark may be left out, but
 // has to be the right one for its place. There are no decimals, since surveyors also write 45°30'
 // as 45.30.

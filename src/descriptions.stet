@@ -12,7 +12,7 @@ pub fn split(text: Str) -> Description? {
   if pieces.size == 1 { return none }
 
   // A first course often has no "thence", and mustn't pass for the opening.
-  if wordings.has_bearing_with_angle(pieces[0]) {
+  if wordings.is_first_course(pieces[0]) {
     Description { opening: "", wordings: pieces }
   } else {
     Description { opening: pieces[0], wordings: pieces[1..] }

@@ -3,15 +3,38 @@
 import unicode
 import ./tokens { Token }
 
+const fraction_slash: Char = '\u{2044}'
+
 // A run of letters, a number or a single mark, which is spelled as it would be in a call. Its place
 // in the text is in bytes.
-pub data Word { token: Token, start: Size, end: Size }
+pub data Word { token: Token, start: Size, end: Size, is_letters: Bool = false }
 
 pub fn Word.is_number(self) -> Bool { @token is :number(_) }
 
 // Returns whether it's a fraction with no whole number joined to it, such as 1/2 or ⅛.
 pub fn Word.is_fraction(self) -> Bool {
   @token is :number(digits) and (digits[0] >= 128 or digits.has('/'))
+}
+
+// That includes 1/2 and ⅛, but not 121/2 or 0½.
+pub fn Word.is_fraction_below_one(self) -> Bool {
+  :number(digits) = @token else return false
+  figures = unicode.nfkc(digits.trim_prefix(".")).replace("{fraction_slash}", "/")
+  (above, some(below)) = figures.cut('/') else return false
+  not above.starts_with("0")
+    and above.to_u64() is some(numerator)
+    and below.to_u64() is some(denominator)
+    and numerator < denominator
+}
+
+pub fn Word.is_mark(self) -> Bool { not @is_letters and not @is_number() }
+
+pub fn Word.is_single_letter(self) -> Bool {
+  @is_letters and @token is :word(word) and word.char_count() == 1
+}
+
+pub fn Word.begins_with_one_of(self, starts: [Str]) -> Bool {
+  @token is :word(word) and starts.any(start => word.starts_with(start))
 }
 
 pub fn Word.is_one_of(self, names: [Str]) -> Bool {
@@ -26,8 +49,9 @@ pub fn words_of(text: Str) -> List<Word> {
     at += size
     if is_letter(char) {
       at += unicode.split_prefix_where(text[at..], next => is_letter(next)).0.size
-      words.push(Word { token: :word(text[start..at].lower_ascii()), start, end: at })
-    } else if char != ',' and char != '/' and is_in_number(text, start) {
+      token: Token = :word(text[start..at].lower_ascii())
+      words.push(Word { token, start, end: at, is_letters: true })
+    } else if char is not ',' | '/' | prose.fraction_slash and is_in_number(text, start) {
       at = end_of_number(text, at)
       words.push(Word { token: :number(text[start..at]), start, end: at })
     } else if not (char.is_space() or char is ',' | '.' | ';') {
@@ -46,6 +70,7 @@ fn is_in_number(text: Str, at: Size) -> Bool {
   (char, _) = text.bytes.decode_char(at) else return false
   tokens.is_in_number(text, at)
     or (char == '/' and text.get(at + 1) is some(next) and next.is_digit())
+    or char == fraction_slash
     or unicode.category(char) is :decimal_number | :other_number
 }
 

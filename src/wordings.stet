@@ -27,6 +27,14 @@ pub fn call_in(wording: Str) -> Text? {
   "{as_written(wording, words, bearing)} {as_written(wording, words, distance)}"
 }
 
+// Returns whether the text before the first "thence" seems to give a line of its own.
+pub fn is_first_course(opening: Str) -> Bool {
+  words = prose.words_of(opening)
+  runs = words.find_where(word => word.is_one_of(["running", "runs"]))
+  not bearings_with_angles(words).is_empty()
+    or (runs is some(at) and first_amount(words, at) is not none)
+}
+
 fn as_written(wording: Str, words: [Word], span: Span) -> Text {
   unicode.words(wording[words[span.first].start..words[span.end - 1].end]).join(" ")
 }
@@ -58,34 +66,37 @@ fn may_begin_bearing(wording: Str, words: [Word], at: Size) -> Bool {
   at == 1 or not spaces.is_empty()
 }
 
-pub fn has_bearing_with_angle(text: Str) -> Bool {
-  not bearings_with_angles(prose.words_of(text)).is_empty()
-}
-
 // This goes by form, so that a bearing which a call would refuse, such as N 12.5 E, isn't
-// overlooked.
+// overlooked. Each begins as late as it can, so "U.S. 40, N 5 E" has just one.
 fn bearings_with_angles(words: [Word]) -> List<Span> {
-  var found = List<Span>()
-  for first, word in words {
-    if calls.point_of(word.token) is not some(:north | :south) { continue }
-    rest = words[first + 1..]
-    size = rest.find_where(next => not is_in_angle(next)) else continue
-    if begins_angle(rest[0]) and calls.point_of(rest[size].token) is some(:east | :west) {
-      found.push(Span { first, end: first + size + 2 })
+  var found = List<Span>(), begun: Size? = none
+  for at, word in words {
+    point = calls.point_of(word.token)
+    if point is some(:north | :south) and begins_with_angle(words[at + 1..]) {
+      begun = at
+    } else if point is some(:east | :west) {
+      if begun.take() is some(first) { found.push(Span { first, end: at + 1 }) }
+    } else if not is_in_angle(word) {
+      begun = none
     }
   }
 
   found
 }
 
-// A fraction by itself names part of a section, as in "the N 1/2 E 1/2".
-fn begins_angle(word: Word) -> Bool { word.is_number() and not word.is_fraction() }
+// A fraction by itself names part of a section, as in "the N 1/2 E 1/2", but "N ½° E" has an angle.
+fn begins_with_angle(words: [Word]) -> Bool {
+  number = words.first() else return false
+  has_degrees = words.get(1) is some(next) and (next.is_mark() or next.begins_with_one_of(["deg"]))
+  number.is_number() and (has_degrees or not number.is_fraction_below_one())
+}
 
 fn is_in_angle(word: Word) -> Bool {
-  match word.token {
-    :number(_) => true
-    :word(name) => calls.is_angle_mark(name)
-  }
+  word.is_number()
+    or word.is_mark()
+    or word.is_single_letter()
+    or word.is_one_of(["and"])
+    or word.begins_with_one_of(["deg", "min", "sec"])
 }
 
 // ## The distance

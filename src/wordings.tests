@@ -10,13 +10,28 @@ test "a bearing with an angle is noticed, even if a call would refuse it" {
     "N 12½ E",
     "N 12 1/2 E",
   )
-  expect has_bearing_with_angle("an oak bears {bearing} from it")
+  expect is_first_course("an oak bears {bearing} from it")
 }
 
 test "other points of the compass aren't such a bearing" {
   text =
     each("due north", "North East", "N 45", "E 45 N", "Lots 5 E", "T 2 N, R 3 E", "N 1/2 E", "S½W½")
-  expect not has_bearing_with_angle(text)
+  expect not is_first_course(text)
+}
+
+test "nor is a fraction below 1 by itself, however it's written" {
+  half = each(" 1/2", ".1/2", " ½", " 1\u{2044}2", " ¹\u{2044}₂", " 15/16")
+  expect not is_first_course("the N{half} {each("E", "S.W. 1/4", "and E", "Sec. 9, T2N, R3E")}")
+  expect is_first_course("the N{half}{each("°", "\u{2da}", " deg.")} E")
+}
+
+expect is_first_course(each("N 0½ E", "N 2/2 E", "N 3/2 E", "N 1/0 E", "N ４５ E"))
+expect not is_first_course(each("N 45 by E", "N 45 de E", "N 45 North East", "N - 45 E"))
+
+test "an opening only runs a distance if its number and unit come after that word" {
+  expect not is_first_course(
+    each("20 poles up, running ", "running to 3rd Street", "runs twenty poles", "overruns 20 poles")
+  )
 }
 
 test call_in {
@@ -25,6 +40,7 @@ test call_in {
   "thence,S. 2 W., 4 chs., 10 lks., to a pin"  => "S. 2 W 4 chs., 10 lks"
   "thence by a wall due N 5 E 1 rod"           => "due N 5 E 1 rod"
   "thence by a wall,due N 5 E 1 rod"           => "N 5 E 1 rod"
+  "thence along U.S. 40, N 5 E 1 rod"          => "N 5 E 1 rod"
   "thence South with a wall, S 5 E 1 rod"      => "S 5 E 1 rod"
   "thence\u{2003}N\u{a0} 5\r\nE\t1\u{2009}rod" => "N 5 E 1 rod"
 }
