@@ -1042,6 +1042,36 @@ test "an opening that only says where to begin is kept" {
   })
 }
 
+test "a course isn't read as a road's bearing, or as the end of its distance" {
+  with_server(() => {
+    ann = add_abstractor("ann")
+    for description in [
+      "thence West along County Road N 50 E 330 feet to a pin",
+      "thence due East along U. S. 40 East 120 feet",
+      "thence North to a gum, and S 78 E 62 poles",
+      "thence N 121/2 E to a gum, and S 78 E 62 poles to a stone",
+      "thence N 45 E along the road l20 feet",
+      "thence N 45 E along the road one mile and 200 feet to a pin",
+    ] {
+      expect of_courses(paste(ann, "1", 1, description), "call") == "null"
+    }
+  })
+}
+
+test "a course is still read from among harmless words" {
+  with_server(() => {
+    ann = add_abstractor("ann")
+    for description in [
+      "thence Northerly along the road N 45 E 100 feet",
+      "thence N 45 E along the road and the fence 100 feet",
+    ] {
+      deed = paste(ann, "1", 1, description)
+      expect of_courses(deed, "call") == `"N 45 E 100 feet"`
+      expect of_courses(deed, "azimuth") == "162000" and of_courses(deed, "distance") == "10000"
+    }
+  })
+}
+
 // ## Typed calls
 
 fn type_in(client: TestClient, deed_id: Int, number: Int, call: Str) -> Reply {
