@@ -176,6 +176,38 @@ test "a course needs its thence, its bearing and its distance, in that order" {
   expect call_in(wording) is none
 }
 
+// Words that a deed puts around its calls.
+table Prose     | text: Str {
+  along         | " along"
+  beside        | " with"
+  road          | " the road"
+  conjunction   | " and"
+  lead_in       | ", a distance of"
+  comma         | ","
+  dash          | " -"
+  due           | " due"
+  other_bearing | " S 50 W"
+  other_point   | " South"
+}
+
+type Proses = List<Prose> where it.size <= 4
+
+fn written(words: [Prose]) -> Text { words.map(word => word.text).join("") }
+
+test "a course that sets out one way is never read as running another" (
+  before: Proses,
+  after: Proses,
+) {
+  start = each("North", "due east", "W", "N 121/2 E")
+  wording = "thence {start}{written(before)} S 5 E{written(after)} 5 chains"
+  expect call_in(wording).map(call => call.starts_with(start)) != false
+}
+
+test "a distance is never read without its start" (between: Proses) {
+  start = each("l", "I", "З", "1,O", "one mile and ", "a hundred AND, ", "ten and - ")
+  expect call_in("thence N 5 E {each("along", "with")}{written(between)} {start}20 feet") is none
+}
+
 test "no text makes it panic" (before: Text, between: Text, after: Text) {
   _ = call_in("thence {before} {each("N 5 E", "N")}{between}5 chains{after}")
 }

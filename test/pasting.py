@@ -48,6 +48,8 @@ def spans(pattern, text):
 def may_come_between(text, has_angle):
     if re.fullmatch(LEAD_IN, text):
         return True
+    if re.search(rf"[a-z]\Z|{word('and')}(?:{GAP}{MARK})*{GAP}\Z", text):
+        return False
     return has_angle and re.match(GAP + word("along|with"), text) and (
         re.search(rf"{phrase('distance of')}{GAP}\Z", text) or not re.search(rf"{FIGURE}|{UNIT_WORD}", text))
 
@@ -61,6 +63,7 @@ def written_call(wording):
                 before, between, after = text[:start], text[end:first], text[last:]
                 if (end <= first
                         and (re.fullmatch("thence" + GAP, before) or (has_angle and before[-1].isspace()))
+                        and not re.match("thence" + GAP + POINT, before)
                         and may_come_between(between, has_angle)
                         and not re.search(DECIMAL_POINT, text[:first])
                         and re.match(ENDING, after)
