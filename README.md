@@ -97,8 +97,8 @@ A pasted deed shows its `opening`, and each course's `wording` and `is_typed`. A
 
 ### Reading
 A course is read if it has a bearing and then a distance, each spelled as in a call, and all of these hold:
-- The bearing directly follows "thence", or it has an angle and follows white space.
-- Between the two is nothing, "for", "a distance of" or "for a distance of". After a bearing with an angle there may instead be text that begins with "along" or "with", if it ends with "distance of" or has no digit and no word for a unit.
+- The bearing directly follows "thence", or it has an angle and follows white space. If a compass point directly follows "thence" or "thence due", the bearing begins there, so `thence West along County Road N 50 E 330 feet` is unread.
+- Between the two is nothing, "for", "a distance of" or "for a distance of". After a bearing with an angle there may instead be text that begins with "along" or "with", if it ends with "distance of" or has no digit and no word for a unit. After such text, the distance doesn't touch a letter before it, as in a scan's `l20 feet`, and the word before it isn't "and", as in `one mile and 200 feet`.
 - After the distance the wording ends, or ends with just "and", or goes on with "to", "along", "with" or "more or less".
 - The rest has no other bearing with an angle, no number directly followed by a unit, and none of the words curve, curving, arc, radius and chord.
 

@@ -18,7 +18,10 @@ pub fn call_in(wording: Str) -> Text? {
   before = words[..bearing.first]
   between = words[bearing.end..distance.first]
   after = words[distance.end..]
-  is_read = (is_lead_in(between) or (has_angle and is_along_something(between)))
+  is_along = has_angle
+    and is_along_something(between)
+    and not may_begin_distance(between, words[distance.first])
+  is_read = (is_lead_in(between) or is_along)
     and not follows_decimal_point(wording, words, distance.first)
     and may_follow_distance(after)
     and not (casts_doubt(before) or casts_doubt(between) or casts_doubt(after))
@@ -43,13 +46,12 @@ fn as_written(wording: Str, words: [Word], span: Span) -> Text {
 
 // Returns the course's only bearing, and whether that has an angle.
 fn bearing_in(wording: Str, words: [Word]) -> (Span, Bool)? {
+  at = if begins_with(words[1..], ["due"]) { 2 } else { 1 }
+  sets_out = words.get(at) is some(word) and calls.point_of(word.token) is not none
   match bearings_with_angles(words) {
-    [] => {
-      at = if begins_with(words[1..], ["due"]) { 2 } else { 1 }
-      _ = try calls.point_of((try words.get(at)).token)
-      (Span { first: 1, end: at + 1 }, false)
-    }
-    [only] => {
+    [] if sets_out => (Span { first: 1, end: at + 1 }, false)
+    // "Thence West along Road N 50 E" runs west.
+    [only] if not sets_out or only.first == at => {
       due = only.first - 1
       has_due = words[due].is_one_of(["due"]) and may_begin_bearing(wording, words, due)
       first = if has_due { due } else { only.first }
@@ -166,6 +168,13 @@ fn is_along_something(words: [Word]) -> Bool {
   (begins_with(words, ["along"]) or begins_with(words, ["with"]))
     and (begins_with(words.last_items(2), ["distance", "of"])
       or not words.any(word => word.is_number() or (is_unit(word) and not word.is_one_of(["'"]))))
+}
+
+// Returns whether the words before `number` could end with the start of its distance, as they do in
+// a scan's "l20 feet" and in "one mile and 200 feet".
+fn may_begin_distance(words: [Word], number: Word) -> Bool {
+  last = words.last_where(word => not word.is_mark()) else return false
+  last.is_one_of(["and"]) or (last.is_letters and last.end == number.start)
 }
 
 // "And" may lead into the next "thence", but with more after it, it could be "and a half".

@@ -41,7 +41,11 @@ test call_in {
   "thence by a wall due N 5 E 1 rod"           => "due N 5 E 1 rod"
   "thence by a wall,due N 5 E 1 rod"           => "N 5 E 1 rod"
   "thence along U.S. 40, N 5 E 1 rod"          => "N 5 E 1 rod"
-  "thence South with a wall, S 5 E 1 rod"      => "S 5 E 1 rod"
+  "thence South with a wall, S 5 E 1 rod"      => none
+  "thence Southerly with a wall, S 5 E 1 rod"  => "S 5 E 1 rod"
+  "thence along a wall N5E1rod"                => "N5E 1rod"
+  "thence N 5 E a distance of1 rod"            => "N 5 E 1 rod"
+  "thence N 5 E along a wall-1 rod"            => "N 5 E 1 rod"
   "thence\u{2003}N\u{a0} 5\r\nE\t1\u{2009}rod" => "N 5 E 1 rod"
 }
 

@@ -36,7 +36,7 @@ WITH_ANGLE = rf"{DUE}{ANGLE_START}(?:{GAP}{IN_ANGLE})*{GAP}{word('east|west|[ew]
 RUNS = rf"(?s){word('running|runs')}.*{AMOUNT}"
 LEAD_IN = rf"{GAP}(?:{word('for')}{GAP})?(?:{phrase('a distance of')}{GAP})?"
 ENDING = rf"{GAP}(?:\Z|{word('and')}{GAP}\Z|{word('to|along|with')}|{phrase('more or less')})"
-DECIMAL_POINT = r"(?<![a-z])(?:\.[\s,.;]*|,)\Z"
+DECIMAL_POINT = r"\.\Z|(?<![a-z])(?:\.[\s,.;]*|,)\Z"
 DOUBT = rf"{WITH_ANGLE}|{AMOUNT}|{word('curve|curving|arc|radius|chord')}"
 
 
