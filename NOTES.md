@@ -16,7 +16,7 @@
 10. A disabled admin or abstractor can do nothing, by any session or key.
 11. No requests, in any order or at once, leave the office without an enabled admin.
 12. A pasted deed's opening and wordings, joined in order, are exactly the text that was pasted, whatever is typed later.
-13. A course is found only by the azimuth and distance that its `call` means, and an unread one is never found.
+13. A course is found only by the azimuth and distance that its `call` means, and an unread one is never found. Once it's typed over, its `call` is what was typed.
 14. Only whoever entered a deed, or an admin, can change it, and never by a key.
 15. A line that's written with a fraction is found by the same searches and adjoiners as the same line written without one.
 16. Apart from pasting, every call, range and tolerance that was accepted before fractions were means what it did.
@@ -46,7 +46,7 @@
 - In a pasted course, `rd` directly after a digit isn't a unit, even in `3 1/2rd`. It's still rods in `3½rd`, `3 rd` and `3rds`.
 - A pasted course's wording may end with just "and" after its distance, even if it's the last course.
 - A description that has a NUL character is refused, since it couldn't be stored as it is.
-- Apart from typing a call for an unread course, deeds and searches aren't edited. To correct one, remove it and enter it again.
+- Apart from typing a call for a pasted course, deeds and searches aren't edited. To correct one, remove it and enter it again.
 - A `PUT` of a call looks at the deed, then at who is asking, then at the course, and then reads the call. So another abstractor gets 403 even for a missing course.
 - `GET /deeds?unread=false` lists every deed, and no list shows an `opening`.
 - A book has up to 40 characters, a call or a search's name 200, and a deed 1 to 2,000 calls. A page has up to 500 results, or 100 items of another list.

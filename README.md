@@ -86,7 +86,7 @@ api "$URL/deeds?unread=true"
 api -X PUT $URL/deeds/3/courses/2 --json '{"call": "S 10 E 200 feet"}'
 ```
 
-**These rules go by form alone, so proofread the reply.** For example, `thence N 45 E 100 feet to a pin, and on twenty feet` is read as 100 feet. A course that was read can't be typed over, so if it's wrong, remove the deed and enter it again.
+**These rules go by form alone, so proofread the reply.** For example, `thence N 45 E 100 feet to a pin, and on twenty feet` is read as 100 feet, and `thence at right angles to the line N 45 E 100 feet` as N 45 E. A course that was misread isn't listed as unread, but you can type over it.
 
 **A course with no "thence" needs one added** before you paste. Otherwise it's taken as part of the course before it, or of the opening.
 
@@ -113,7 +113,8 @@ The course's `call` is its bearing, a space and its distance, as written, withou
 ### Unread courses
 Every other course is unread, as is one whose `call` would be refused in `calls`. The deed is still stored. An unread course keeps its number and wording, and has null for `call`, `azimuth` and `distance`. It's in no results or sheets, and asking for its adjoiners gets 409. `GET /deeds?unread=true` lists the deeds that have one.
 
-`PUT /deeds/:id/courses/:number` takes a `call` for an unread course, such as a curve's chord, and replies with the deed. The call is read like one of `calls`, or gets 400. The course keeps its wording, has `is_typed` true, and can then be found. Another `PUT` corrects it. Any other course gets 409, and a missing one 404. Another abstractor gets 403, and a key 401.
+### Typing a call
+`PUT /deeds/:id/courses/:number` takes a `call` for any course of a pasted deed, such as an unread curve's chord or a line that was misread, and replies with the deed. The call is read like one of `calls`, or gets 400. The course keeps its wording, has `is_typed` true, and is then found only by what was typed. Another `PUT` corrects it. A course that was entered by `calls` gets 409, and a missing one 404. Another abstractor gets 403, and a key 401.
 
 A build from before pasting can't show an unread course, so don't go back to one once a deed has been pasted.
 
@@ -145,7 +146,7 @@ For a pasted course, the proofs about reading cover only the words that were pic
 **Pasted deeds and typed calls (12, 13)**
 - Proved: the opening that's cut from a description and the wordings of the courses that are inserted, joined in order, are exactly the text that was pasted. Typing a call saves the course that was fetched with the same number and wording.
 - Proved: each course that's inserted or saved has the azimuth and distance that its `call` means, or else has none of the three.
-- Proved: a typed call is read like one of `calls`, and is only saved on a course that's unread or was typed before.
+- Proved: a typed call is read like one of `calls`, replaces any call that the course had, and is only saved on a course that has a pasted wording.
 - Only tested: where a description is cut, whether its opening is really course 1, which courses are read, and which of their words become the `call`. test/pasting.py compares those with a plain model of the rules above.
 - Only tested: the SQL that stores the opening, fetches the course to type, leaves unread courses out of results and lists their deeds, and that a reply shows what's stored. `stet test` rejects a statement that updates an opening or a wording.
 - Checked at run time: the database refuses a course that has only some of a call, an azimuth and a distance.

@@ -54,9 +54,9 @@ fn Course.with_call(self, text: Str) -> Course {
   Course { ..copy self, call: text, azimuth: call.azimuth, distance: call.distance }
 }
 
-// Returns the course with a call that someone has typed for it.
+// Returns a pasted course with a call that someone has typed for it, in place of any that it had.
 pub fn Course.typed(self, text: CallText) -> Course {
-  claim succeeds == ((@call is none or @is_typed) and calls.read_call(text) succeeds)
+  claim succeeds == (@wording is not none and calls.read_call(text) succeeds)
   claim if succeeds {
     result.is_read_from(text)
       and result.is_typed
@@ -64,8 +64,8 @@ pub fn Course.typed(self, text: CallText) -> Course {
       and result.wording == @wording
   }
 
-  if @call is not none and not @is_typed {
-    fail error.conflict("only an unread or a typed course takes a call", code: "already_read")
+  if @wording is none {
+    fail error.conflict("only a pasted course takes a call", code: "already_read")
   }
 
   Course { ..copy self, is_typed: true }.with_call(text) catch refusal {

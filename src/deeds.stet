@@ -1,4 +1,4 @@
-// The routes that enter, show and remove deeds, and type calls for their unread courses.
+// The routes that enter, show and remove deeds, and type calls for their pasted courses.
 import error
 import json { Json }
 import sql { Row }

@@ -1084,13 +1084,14 @@ test "a call is refused from the wrong person, for the wrong course or if it can
   with_server(() => {
     (ann, bob) = set_up_neighbors()
     before = test_db.rows("select * from course order by deed_id, number")
-    expect type_in(bob, 1, 2, chord).status() == 403
-    expect type_in(script_with(add_key(ann, "ann's password")), 1, 2, chord).status() == 401
-    expect type_in(anonymous(), 1, 2, chord).status() == 401
-    expect type_in(ann, 1, 1, chord).status() == 409 and type_in(bob, 2, 1, chord).status() == 409
+    number = each(1, 2)  // One was read, and the other wasn't.
+    expect type_in(bob, 1, number, chord).status() == 403
+    expect type_in(script_with(add_key(ann, "ann's password")), 1, number, chord).status() == 401
+    expect type_in(anonymous(), 1, number, chord).status() == 401
+    for client in [bob, logged_in("admin")] { expect type_in(client, 2, 1, chord).status() == 409 }
     expect type_in(ann, 1, 5, chord).status() == 404 and type_in(ann, 3, 1, chord).status() == 404
     for call in ["S 10 E 12.25 rods", "S 10 E ,5 chains", "{chord} to a pin", chord.pad_end(201)] {
-      refused = type_in(ann, 1, 2, call)
+      refused = type_in(ann, 1, number, call)
       expect refused.status() == 400 and refused.text_at("field") == "call"
     }
 
@@ -1123,6 +1124,34 @@ test "a typed call makes its course findable, and an admin can correct it" {
   })
 }
 
+test "a course that was misread is typed over, and is then found only by what was typed" {
+  with_server(() => {
+    (ann, bob) = (add_abstractor("ann"), add_abstractor("bob"))
+    description = "thence at right angles to the line N 45 E 100 feet"
+    expect of_courses(paste(ann, "1", 1, description), "call") == `"N 45 E 100 feet"`
+    for call in ["S 45 W 100 feet", "N 45 W 100 feet"] { _ = enter(ann, "2", 1, [call]) }
+    northeast = save(bob, `{"name":"a","bearing":{"from":"N 45 E","to":"N 45 E"}}`)
+    southeast = save(bob, `{"name":"a","bearing":{"from":"S 45 E","to":"S 45 E"}}`)
+    expect_order(bob, "{northeast}/courses", "", "A1")
+    expect_order(bob, "/deeds/2/courses/1/adjoiners", "", "A1")
+
+    call = "S 45 E 100 feet"
+    expect type_in(bob, 1, 1, call).status() == 403
+    expect type_in(script_with(add_key(ann, "ann's password")), 1, 1, call).status() == 401
+    typed = type_in(if each(true, false) { ann } else { logged_in("admin") }, 1, 1, call)
+    expect typed.status() == 200 and typed.text_at("courses.0.wording") == description
+    expect of_courses(typed, "azimuth") == "486000" and of_courses(typed, "is_typed") == "true"
+
+    expect_order(bob, "{northeast}/courses", "", "")
+    expect_order(bob, "{southeast}/courses", "", "A1")
+    expect_order(bob, "/deeds/1/courses/1/adjoiners", "", "C1")
+    expect_order(bob, "/deeds/2/courses/1/adjoiners", "", "")
+    expect_order(bob, "/deeds/3/courses/1/adjoiners", "", "A1")
+    expect all_of(bob, "/deeds/3/courses/1/adjoiners", "is_reversed") == ["true"]
+    expect type_in(ann, 2, 1, call).status() == 409
+  })
+}
+
 test "a typed call changes just its own course, even among identical deeds" {
   with_server(() => {
     ann = add_abstractor("ann")
@@ -1138,17 +1167,18 @@ test "calls that are typed at the same moment are never mixed, and don't outlive
   set_time_limit(5m)
   with_server(() => {
     (ann, _) = set_up_neighbors()
-    (admin, is_removed) = (logged_in("admin"), each(false, true))
+    (admin, is_removed, number) = (logged_in("admin"), each(false, true), each(1, 2))
     statuses = simulate(only: [], () => tasks.map_index(if is_removed { 3 } else { 2 }, at => {
       match at {
-        0 => type_in(ann, 1, 2, "N 1 E 1 foot").status()
-        1 => type_in(admin, 1, 2, "N 2 E 2 feet").status()
+        0 => type_in(ann, 1, number, "N 1 E 1 foot").status()
+        1 => type_in(admin, 1, number, "N 2 E 2 feet").status()
         else => ann.delete("/deeds/1").status()
       }
     }))
 
-    rows =
-      test_db.rows("select call, azimuth, distance from course where deed_id = 1 and number = 2")
+    rows = test_db.rows(
+      "select call, azimuth, distance from course where deed_id = 1 and number = {number}"
+    )
     if is_removed {
       expect statuses[..2].all(status => status is 200 | 404) and statuses[2] == 204
       expect rows.is_empty()
@@ -1290,6 +1320,7 @@ test "courses that were pasted under the older rules aren't read again" {
     start([])
     expect of_courses(ann.get("/deeds/1"), "distance") == "4950 null"
     expect all_of(ann, "{save(ann, `{"name":"a"}`)}/courses", "call") == ["N 45 E 3rd"]
+    expect of_courses(type_in(ann, 1, 1, "N 45 E 3 feet"), "distance") == "300 null"
   })
 }
 
