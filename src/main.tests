@@ -48,6 +48,11 @@ fn add_abstractor(name: Str) -> TestClient {
   logged_in(name)
 }
 
+fn expect_refused(reply: Reply, field: Str) {
+  expect reply.status() == 400
+  expect reply.text_at("field") == field
+}
+
 // ## Accounts
 
 test "the first admin logs in with the password from the settings" {
@@ -1321,6 +1326,55 @@ test "courses that were pasted under the older rules aren't read again" {
     expect of_courses(ann.get("/deeds/1"), "distance") == "4950 null"
     expect all_of(ann, "{save(ann, `{"name":"a"}`)}/courses", "call") == ["N 45 E 3rd"]
     expect of_courses(type_in(ann, 1, 1, "N 45 E 3 feet"), "distance") == "300 null"
+  })
+}
+
+// ## Distances of several parts
+
+test "a distance's parts add up if each is shorter than one of the unit before it" {
+  with_server(() => {
+    distances = ["4 chains 99 links", "20 rods 16 feet", "1 chain 3 rods 10½ links"]
+    deed = enter(add_abstractor("ann"), "1", 1, distances.map(distance => "N 45 E {distance}"))
+    expect of_courses(deed, "distance") == "32934 34600 12243"
+  })
+}
+
+test "a distance that could be given twice is refused everywhere, or is unread if it's pasted" {
+  with_server(() => {
+    ann = add_abstractor("ann")
+    _ = paste(ann, "1", 1, "thence N 45 E 20 rods")
+    for distance in [
+      "20 rods, 330 feet",
+      "330 feet, 20 rods",
+      "1 chain 66 feet",
+      "2 chains 100 links",
+      "1 chain 2 rods 17 feet",
+    ] {
+      expect_refused(enter(ann, "1", 1, ["N 45 E {distance}"]), "calls[0]")
+      expect_refused(type_in(ann, 1, 1, "N 45 E {distance}"), "call")
+      for end in ["min", "max"] {
+        search =
+          json.object().text("name", "a").object("distance", json.object().text(end, distance))
+        expect_refused(ann.post("/searches", search.finish()), "distance.{end}")
+      }
+
+      tolerance = "distance_within={distance.percent_encode()}"
+      expect_refused(ann.get("/deeds/1/courses/1/adjoiners?{tolerance}"), "distance_within")
+      expect of_courses(paste(ann, "1", 1, "thence N 45 E {distance}"), "distance") == "null"
+    }
+  })
+}
+
+test "a deed that was stored with a doubled distance is still shown and found as it was" {
+  with_server(() => {
+    ann = add_abstractor("ann")
+    _ = enter(ann, "1", 1, ["N 45 E 660 feet"])
+    expect is_committed("update course set call = 'N 45 E 20 rods, 330 feet'")
+    kill()
+    start([])
+    expect of_courses(ann.get("/deeds/1"), "distance") == "66000"
+    path = save(ann, `{"name":"a","distance":{"min":"660 feet"}}`)
+    expect all_of(ann, "{path}/courses", "call") == ["N 45 E 20 rods, 330 feet"]
   })
 }
 
