@@ -181,7 +181,8 @@ pub spec fn thousandths(number: [u8]) -> Int? {
 }
 
 // 12,000 times the length of one or more amounts, which may be joined by "and". Each is a number,
-// any fraction, and a unit of its own, which isn't one of `used`.
+// any fraction, and a unit of its own, which isn't one of `used`. It's shorter than one of the unit
+// just before it.
 pub spec fn amounts(pieces: [Piece], used: [Int]) -> Int? {
   decreases pieces.size
   claim if result is some(length) {
@@ -193,6 +194,7 @@ pub spec fn amounts(pieces: [Piece], used: [Int]) -> Int? {
   rest = after_fraction(pieces[1..])
   size = try unit(try rest.first())
   if used.has(size) { return none }
+  if used.last() is some(before) and count * size >= 12_000 * before { return none }
   if rest.size == 1 { return count * size }
   count * size + try amounts(after(rest[1..], ["and"]), used + [size])
 }
@@ -271,6 +273,20 @@ pub proof fn a_fraction_of_a_unit_is_exact(whole: Piece, fraction: Piece, name: 
       and (1_000 * length - count * size) * denominator(fraction)
         == 1_000 * size * numerator(fraction)
   }
+}
+
+// A length that's given again in another unit, as in "20 rods, 330 feet", is never counted twice.
+// That takes at least 1 of the first unit, since "0.5 chains 33 feet" could be a sum.
+pub proof fn a_restated_distance_is_refused(
+  number: Piece,
+  name: Piece,
+  other_number: Piece,
+  other_name: Piece,
+) {
+  require thousandths(number.text) is some(count) and count >= 1_000
+  require distance([number, name]) is some(length)
+    and distance([other_number, other_name]) == some(length)
+  claim distance([number, name, other_number, other_name]) is none
 }
 
 spec fn numerator(fraction: Piece) -> Int { decimal_at(fraction.text, 0) }
