@@ -19,7 +19,7 @@
 13. A course is found only by the azimuth and distance that its `call` means, and an unread one is never found. Once it's typed over, its `call` is what was typed.
 14. Only whoever entered a deed, or an admin, can change it, and never by a key.
 15. A line that's written with a fraction is found by the same searches and adjoiners as the same line written without one.
-16. Apart from pasting, every call, range and tolerance that was accepted before fractions were means what it did.
+16. Every call, range and tolerance that was ever accepted, and still is, means what it did. Apart from pasting, all of those from before fractions still are, unless a later part of a distance isn't shorter than one of the unit just before it.
 
 ## Other rules
 - The service is for one office, whose deeds are shared and whose searches are private.
@@ -30,6 +30,7 @@
 - A typed call ends with its distance, so "to an iron pin" has to be left off. A decimal needs a digit before its point.
 - `N.45°E.`, "a distance of", `45°15"` with no minutes and inches are refused, so the abstractor has to retype them.
 - A chain is 66 feet, a rod 16.5 and a link 0.66. A distance has each unit at most once, and may be zero.
+- A later part of a distance that's too long is refused with the code `long_part`. The units may come in any order, so `1 foot 0.015 chains` is accepted.
 - A distance that isn't a whole number of hundredths of a foot, such as 12.25 rods or 120.505 feet, is refused, and never rounded. It's the total that counts, so `1¼ rods 1¼ links` is accepted.
 - A whole number before a unit of distance may have ½, ¼, ¾, ⅓ or ⅔, and so may degrees that have no minutes or seconds. The fraction follows the number directly or after white space. In figures, it follows white space or just a hyphen. So `12-½`, `12 - 1/2` and `12° ½` are refused.
 - A fraction that isn't one of those, or doesn't follow a whole number in one of those ways, is refused with the code `bad_character`.

@@ -67,6 +67,7 @@ Send a session's token or a script's key as a bearer token. In replies, azimuths
 
 - **A call** is a bearing and a distance, and may begin with "thence". A bearing is like `N 45°30'15" E`, `N 45-30-15 E`, `South 2 degrees West` or `due north`. A distance is in chains, links, rods (or poles or perches) and feet, as in `1,320.50 ft` or `4 chains 10 links`.
 - **A fraction** may follow a whole number before any unit of distance, or an angle's degrees if no minutes or seconds follow, as in `N 12½° E 40 1/2 poles`. It's ½, ¼, ¾, ⅓ or ⅔, directly after the number or with only white space between them. It may also be one of those five in figures, with only white space or only a hyphen between them, as in `120-1/4 feet`. Any other fraction is refused, and so is one that follows a decimal or has no whole number before it, so half a chain is `0½ chain`. This goes for `calls`, typed calls, pasted courses, a range's ends and tolerances. A `call` keeps its fraction as written, and stored courses aren't read again.
+- **In a distance of several parts,** each later part has to be shorter than one of the unit just before it, as 10 links is shorter than a chain. So `20 rods, 330 feet`, which gives one length twice, gets 400, and so does `2 chains 100 links`. That goes for a range's ends and tolerances too, and a pasted course is left unread. A length of under one unit that's given twice, as in `0.5 chains, 33 feet`, is still added up. Deeds and searches that were stored before this rule stay as they were read.
 - **Nothing is rounded,** so a distance that isn't a whole number of hundredths of a foot is refused, such as `12.25 poles`, `12¼ poles` or `10⅓ feet`.
 - **A comma with a digit directly after it** is refused, unless it directly follows a letter, as in `E,5 chains`, or marks thousands, as in `1,320`. A degree sign isn't a letter. So `E ,5 chains` and `45°,5` get 400, in a call, a range's end or a tolerance. Deeds and searches that were stored before this rule stay as they were read.
 - **A search's bearings** run clockwise from `from` to `to`, and each is an azimuth such as `355°30'` or a quadrant bearing. Its `direction` is `as_written`, which is the default, `reversed` or `either`. A result `is_reversed` if it matched from its other end.
@@ -127,6 +128,7 @@ For a pasted course, the proofs about reading cover only the words that were pic
 - Proved for every text: a call, a range's end or a tolerance is accepted just if it fits the grammar in src/spelling.stet and src/grammar.stet, and is then read as what that says it means. No text has two meanings, and none makes a reader panic.
 - Proved: each quadrant's angle becomes the spec's azimuth, below 1,296,000, and due north is 0 on either side. Chains, rods, feet and links add up exactly, and nothing is rounded.
 - Proved, once a text has been split into a number and one of the five fractions: a fraction of a degree is the same as its minutes, so 12½° is 12°30'. A distance such as 40½ poles is exactly that long, or is refused.
+- Proved, once a text has been split into two numbers that each have a unit: if they give the same length, and the first number is at least 1, it's refused.
 - Proved: no digit or letter is dropped when a call, a range's end or a tolerance is split into words. One that has a broken decimal, such as `45. 30`, is refused.
 - Proved: one that has a comma directly before a digit, as in `E ,5 chains`, is refused too. The exceptions are a comma directly after a letter from A to Z, and a comma with a digit before it and just three after it, as in `1,320`.
 - Only tested: that `12½`, `12 1/2` and `12-1/2` are all accepted as the same number, and that searches and adjoiners find such a line like any other.

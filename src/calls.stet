@@ -16,6 +16,7 @@ pub table Refusal  | reason: Literal {
   over_right_angle | "has an angle of over 90°"
   full_turn        | "has an azimuth of 360° or more, and north is 0°"
   bad_distance     | "needs a distance such as 120.50 feet or 4 chains 10 links, and nothing after it"
+  long_part        | "has a later part of its distance that isn't shorter than one of the unit before it"
   inexact          | "has a distance that isn't a whole number of hundredths of a foot"
   too_long         | "has a distance of over 100,000,000 feet"
 }
@@ -225,7 +226,8 @@ pub fn unit_of(word: Str) -> Unit? {
   }
 }
 
-// Reads numbers that each have any fraction, and then a different unit.
+// Reads numbers that each have any fraction, and then a different unit. A long part after the first
+// could be the same length again, as in "20 rods, 330 feet".
 fn distance_of(words: [Token]) -> Distance {
   claim if grammar.distance(as_pieces(words)) is some(meant) {
     succeeds and result == meant
@@ -248,7 +250,12 @@ fn distance_of(words: [Token]) -> Distance {
     [:word(word), ..] = from_unit else fail Refusal.bad_distance
     unit = unit_of(word) else fail Refusal.bad_distance
     if parts.any(part => part.unit == unit) { fail Refusal.bad_distance }
-    parts.push(Part { thousandths: thousandths_of(number), twelfths, unit })
+    next = Part { thousandths: thousandths_of(number), twelfths, unit }
+    if parts.last() is some(before) and not next.is_shorter_than_one(before.unit) {
+      fail Refusal.long_part
+    }
+
+    parts.push(next)
     if from_unit.size == 1 { break }
     rest = tokens.skip(from_unit[1..], ["and"])
   }

@@ -7,7 +7,7 @@ test "a call may be spelled in many ways" {
     "thence South 45 degrees 30 minutes 15 seconds East, 1,320.00 feet;",
     "S. 45º 30′ 15\u{2033} E., 20 chs.",
     "s 45-30-15 e 80 rods",
-    "S 45 30 15 E 19 chains and 100 links",
+    "S 45 30 15 E 19.5 chains and 50 links",
     "S 045°30'15'' E 19.750000 chains 1 pole",
   )
   expect read_call(text) == Call { azimuth: 484_185, distance: 132_000 }
@@ -120,10 +120,36 @@ test "an azimuth reads back" (azimuth: Azimuth) {
   expect read_direction(bearings.format(azimuth)) == azimuth
 }
 
-test "every unit adds its own length" (chains: u16, rods: u16, feet: u16, links: u16) {
-  text = "{Int(chains).with_commas()} chains {rods} rods {feet} feet {links} links"
-  expect read_distance(text)
-    == Int(chains) * 6_600 + Int(rods) * 1_650 + Int(feet) * 100 + Int(links) * 66
+fn expect_sum(chains: Int, rods: Int, feet: Int, links: Int) {
+  text = "{chains.with_commas()} chains {rods} rods {feet} feet {links} links"
+  if rods <= 3 and feet <= 16 and links <= 1 {
+    expect read_distance(text) == chains * 6_600 + rods * 1_650 + feet * 100 + links * 66
+  } else {
+    expect read_distance(text) fails :long_part
+  }
+}
+
+test "every unit adds its own length, unless a later part is too long" (
+  chains: u16,
+  rods: u16,
+  feet: u16,
+  links: u16,
+) {
+  expect_sum(chains, rods, feet, links)
+  expect_sum(chains, rods % 5, feet % 18, links % 3)
+}
+
+test "a later part may be just under one of the unit before it" {
+  (under, hundredths, over) = each(
+    ("1 chain 65.99 feet", 13_199, "1 chain 66 feet"),
+    ("1 rod 16¼ feet", 3_275, "1 rod 16½ feet"),
+    ("1 rod and 24 1/2 links", 3_267, "1 rod and 25 links"),
+    ("1 link 0.65 feet", 131, "1 link 0.66 feet"),
+    ("1 foot 0.015 chains", 199, "1 foot 0.02 chains"),
+    ("0 chains 3 rods", 4_950, "0 chains 4 rods"),
+  )
+  expect read_distance(under) == hundredths
+  expect read_distance(over) fails :long_part
 }
 
 // ## Fractions
@@ -176,7 +202,8 @@ test "a fraction of any unit is exact, or else is refused" {
   }
 }
 
-expect read_distance("1⅓ chains, 2 2/3 rods and 3-1/4 feet 4½ links") == 8_800 + 4_400 + 325 + 297
+expect read_distance("1⅓ chains, 2 2/3 rods and 3-1/4 feet 1½ links") == 8_800 + 4_400 + 325 + 99
+expect read_distance(each("19 chains and 100 links", "3-1/4 feet 4½ links")) fails :long_part
 expect read_distance("1¼ rods 1¼ links") == read_distance("1.25 rods 1.25 links")
 expect read_distance("100,000,000½ feet") fails :too_long
 

@@ -34,6 +34,14 @@ pub spec fn exact_length(part: Part) -> Int {
   }
 }
 
+fn Part.length(self) -> i128 {
+  claim result == exact_length(self)
+
+  (i128(@thousandths) * 12 + @twelfths * 1_000) * @unit.hundredths
+}
+
+pub fn Part.is_shorter_than_one(self, unit: Unit) -> Bool { @length() < unit.hundredths * 12_000 }
+
 // Adds up a distance's parts. It fails rather than round.
 pub fn total(parts: [Part]) -> Distance {
   claim if succeeds { result * 12_000 == parts.sum(part => exact_length(part)) }
@@ -46,7 +54,7 @@ pub fn total(parts: [Part]) -> Distance {
     invariant exact == parts[..at].sum(each => exact_length(each))
       and 0 <= exact <= at * 6_600 * (1 << 60)
 
-    exact += (i128(part.thousandths) * 12 + part.twelfths * 1_000) * part.unit.hundredths
+    exact += part.length()
   }
 
   if exact > max_distance * 12_000 { fail Refusal.too_long }

@@ -97,7 +97,7 @@ ODD_BEARINGS = ["N 121/2 E", "S 12 1⁄2 W", "N 1⁄2 E", "N ½° E", "S 1/2 deg
                 "S 45d 30m 15s W", "N 45˚30‘15“ E", "N 45–30 W", "S 45* E", "N 45:30 E", "N 45 by E", "N 45"]
 DISTANCES = ["120.50 feet", "1,320 FT.", "4 chains 10 links", "4 chs., and\u00a010 lks", "7’", "20poles", "5 chains",
              "12.25 rods", "1/2 chain", "8''", "9", "40 1/2 poles", "3¾ chains", "120-1/4 ft", "2\u2009⅔ ch 10½ lks",
-             "12-½ feet", "5 1/20 chains", "12¼ poles", "3rd", "3 rd", "3½rd", "3 1/3rd"]
+             "12-½ feet", "5 1/20 chains", "12¼ poles", "3rd", "3 rd", "3½rd", "3 1/3rd", "20 rods, 330 feet"]
 LEAD_INS = ["", "", "for", "a distance of", "For a distance of", "along", "with Brown's fence",
             "along Lot 7, a distance of"]
 ENDINGS = ["", "to a pin", "along the (old) wall", "WITH it", "more or less", "and"]
