@@ -1069,6 +1069,8 @@ test "a course is still read from among harmless words" {
     for description in [
       "thence Northerly along the road N 45 E 100 feet",
       "thence N 45 E along the road and the fence 100 feet",
+      "thence N 45 E along the land of José. 100 feet to a pin",
+      "thence N 45 E along the land of José,100 feet to a pin",
     ] {
       deed = paste(ann, "1", 1, description)
       expect of_courses(deed, "call") == `"N 45 E 100 feet"`
