@@ -212,6 +212,28 @@ test "a distance is never read without its start" (between: Proses) {
   expect call_in("thence N 5 E {each("along", "with")}{written(between)} {start}20 feet") is none
 }
 
+test "a wording is read with a letter of any alphabet just as it is with an x" (code: u16) {
+  // The last two are an accent that's a character of its own, and a consonant with its vowel sign.
+  var letters: List<Text> = ["é", "ß", "ж", "田", "𐐨", "n\u{303}", "की"]
+  if Char.of(code) is some(char) and code > 0xba and unicode.is_letter(char) {
+    letters.push("{char}")
+  }
+
+  for gap in ["", " ", ".", ". ", ",", ", ", " ,", " . ", ".,", "-"] {
+    for wording in [
+      "thence N 5 E along Alex{gap}5 chains",
+      "thence x{gap}N 5 E 5 chains",
+      "thence N 5 E 5 chains to Max{gap}s 4 E",
+      "thence N 5 E 5 chains to N 4x{gap}E",
+      "thence N 5 E 5 chains to N 4xx{gap}E",
+    ] {
+      for letter in letters {
+        expect call_in(wording.replace("x", letter)) == call_in(wording)
+      }
+    }
+  }
+}
+
 test "no text makes it panic" (before: Text, between: Text, after: Text) {
   _ = call_in("thence {before} {each("N 5 E", "N")}{between}5 chains{after}")
 }

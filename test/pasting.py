@@ -11,13 +11,14 @@ rng = random.Random(1)
 
 
 def word(pattern):
-    return rf"(?<![a-z])(?:{pattern})(?![a-z])"
+    return rf"(?<!{LETTER})(?:{pattern})(?!{LETTER})"
 
 
 def phrase(text):
     return GAP.join(map(word, text.split()))
 
 
+LETTER = "[a-zà-öø-ÿа-я]"  # Those that are drawn below, in lower case.
 GAP = r"[\s,.;]*"
 FIGURE = r"[\d½¼¾⅓⅔⅛]"
 NUMBER = rf"(?<!{FIGURE})\.?{FIGURE}+(?:[.,/⁄]\d{FIGURE}*)*(?!{FIGURE}|[.,/⁄]\d)"
@@ -25,18 +26,18 @@ FRACTION = r"\s+[½¼¾⅓⅔]|(?:\s+|-)(?:1/2|1/4|3/4|1/3|2/3)"
 UNIT_WORD = word(r"chains?|chs?|rods?|rds|(?<!\d)rd|poles?|perch|perches|feet|foot|ft|links?|lks?")
 AMOUNT = rf"{NUMBER}(?:{FRACTION})?{GAP}(?:{UNIT_WORD}|['’](?!['’]))"
 DISTANCE = rf"{AMOUNT}(?:{GAP}(?:{word('and')}{GAP})?{AMOUNT})*"
-MARK = rf"(?!{FIGURE})[^a-z\s,.;]"
+MARK = rf"(?!{FIGURE}|{LETTER})[^\s,.;]"
 DUE = rf"(?:{word('due')}{GAP})?"
 POINT = DUE + word("north|east|south|west|[nesw]")
 BELOW_ONE = rf"\.?(?:[½¼¾⅓⅔⅛]|1[/⁄]2|2/3)(?!{FIGURE}|[.,/⁄]\d)"  # Those that are drawn below.
 BY_ITSELF = rf"{BELOW_ONE}(?!{GAP}(?:{MARK}|deg))"
 ANGLE_START = rf"{word('north|south|[ns]')}{GAP}(?!{BY_ITSELF}){NUMBER}"
-IN_ANGLE = rf"(?!{ANGLE_START}|[ew])(?:{NUMBER}|{MARK}|{word('[a-z]|and|(?:deg|min|sec)[a-z]*')})"
+IN_ANGLE = rf"(?!{ANGLE_START}|[ew])(?:{NUMBER}|{MARK}|{word(f'{LETTER}|and|(?:deg|min|sec){LETTER}*')})"
 WITH_ANGLE = rf"{DUE}{ANGLE_START}(?:{GAP}{IN_ANGLE})*{GAP}{word('east|west|[ew]')}"
 RUNS = rf"(?s){word('running|runs')}.*{AMOUNT}"
 LEAD_IN = rf"{GAP}(?:{word('for')}{GAP})?(?:{phrase('a distance of')}{GAP})?"
 ENDING = rf"{GAP}(?:\Z|{word('and')}{GAP}\Z|{word('to|along|with')}|{phrase('more or less')})"
-DECIMAL_POINT = r"\.\Z|(?<![a-z])(?:\.[\s,.;]*|,)\Z"
+DECIMAL_POINT = rf"\.\Z|(?<!{LETTER})(?:\.[\s,.;]*|,)\Z"
 DOUBT = rf"{WITH_ANGLE}|{AMOUNT}|{word('curve|curving|arc|radius|chord')}"
 
 
@@ -48,7 +49,7 @@ def spans(pattern, text):
 def may_come_between(text, has_angle):
     if re.fullmatch(LEAD_IN, text):
         return True
-    if re.search(rf"[a-z]\Z|{word('and')}(?:{GAP}{MARK})*{GAP}\Z", text):
+    if re.search(rf"{LETTER}\Z|{word('and')}(?:{GAP}{MARK})*{GAP}\Z", text):
         return False
     return has_angle and re.match(GAP + word("along|with"), text) and (
         re.search(rf"{phrase('distance of')}{GAP}\Z", text) or not re.search(rf"{FIGURE}|{UNIT_WORD}", text))
@@ -99,11 +100,11 @@ DISTANCES = ["120.50 feet", "1,320 FT.", "4 chains 10 links", "4 chs., and\u00a0
              "12.25 rods", "1/2 chain", "8''", "9", "40 1/2 poles", "3¾ chains", "120-1/4 ft", "2\u2009⅔ ch 10½ lks",
              "12-½ feet", "5 1/20 chains", "12¼ poles", "3rd", "3 rd", "3½rd", "3 1/3rd", "20 rods, 330 feet"]
 LEAD_INS = ["", "", "for", "a distance of", "For a distance of", "along", "with Brown's fence",
-            "along Lot 7, a distance of"]
+            "along Lot 7, a distance of", "along the land of José"]
 ENDINGS = ["", "to a pin", "along the (old) wall", "WITH it", "more or less", "and"]
 OTHERS = ["along", "with", "and", "of", "a distance", "more", "Lot 7", "U.S. 40 East", "four", "Mill Rd", "(", ")", "-",
           "a 1/2\" iron rod", "10 acres", "curve", "arc", "Chord", "radius", "curving", "due", "S 1/2 W", "thenceforth",
-          "½", "2/3", "23RD Street", "rd", "running", "RUNS", "Run", "Section 9"]
+          "½", "2/3", "23RD Street", "rd", "running", "RUNS", "Run", "Section 9", "É", "Дон"]
 GAPS = [" "] * 20 + [", ", ", ", "; ", "\r\n", "\u2009", "", ",", ".", ". ", " ,", " . "]
 
 
