@@ -41,7 +41,7 @@
 - With `either`, a course that matches both ways is listed once, and not as reversed.
 - Sorting by azimuth goes by the stored number, so 5° comes before 355° even in a search across north.
 - Books are found and sorted without regard to the case of A to Z, extra spaces or leading zeros, and book 9 comes before book 10. A no-break space, or any other of Unicode's, counts as a space. A page is a whole number from 1.
-- In a pasted description, a word is a run of letters of any alphabet, and any of Unicode's spaces is white space. A number is written in figures, which include `½`, so "twenty feet" isn't a number and a unit. Nor is `20-foot`, but `50'` is.
+- In a pasted description, a word is a run of letters of any alphabet, with their accents even if those are separate characters, and any of Unicode's spaces is white space. A number is written in figures, which include `½`, so "twenty feet" isn't a number and a unit. Nor is `20-foot`, but `50'` is.
 - In a pasted description, a mark is any other character but a comma, a period or a semicolon. The points of the compass are north, east, south and west, and their initials.
 - A pasted bearing with an angle begins at the last north or south that it can. So `thence along U.S. 40, N 5 E 1 rod` has just one, and is read.
 - In a pasted course, `rd` directly after a digit isn't a unit, even in `3 1/2rd`. It's still rods in `3½rd`, `3 rd` and `3rds`.

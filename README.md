@@ -103,7 +103,7 @@ A course is read if it has a bearing and then a distance, each spelled as in a c
 - After the distance the wording ends, or ends with just "and", or goes on with "to", "along", "with" or "more or less".
 - The rest has no other bearing with an angle, no number directly followed by a unit, and none of the words curve, curving, arc, radius and chord.
 
-Case, white space, commas, periods and semicolons around these words don't matter, except that what could be a decimal point can't come just before the distance, as in `of ,5 chains` or `of . 5 chains`.
+Case, white space, commas, periods and semicolons around these words don't matter, except that what could be a decimal point can't come just before the distance, as in `of ,5 chains` or `of . 5 chains`. A period or a comma that directly follows a letter of any alphabet isn't one, so `José. 100 feet` and `José,100 feet` are read. So is a scan's `l,320 feet`, as 320 feet.
 
 **A bearing with an angle,** here and in the opening, is north or south, a number, and then east or west. After the number there may be only numbers, marks, single letters, "and", and words that begin with "deg", "min" or "sec". So it counts even if a call would refuse it, like `N 95 E`, `N 121/2 E` or `N 45d 30m E`, though it's then never read. One with any other word, like `N forty E` or `N 45 dgs. E`, is overlooked. A fraction below 1 by itself, as in "the N 1/2 E 1/2", names part of a section and isn't an angle.
 

@@ -30,7 +30,7 @@ pub fn Word.is_fraction_below_one(self) -> Bool {
 pub fn Word.is_mark(self) -> Bool { not @is_letters and not @is_number() }
 
 pub fn Word.is_single_letter(self) -> Bool {
-  @is_letters and @token is :word(word) and word.char_count() == 1
+  @is_letters and @token is :word(word) and word.char_list().count(char => is_letter(char)) == 1
 }
 
 pub fn Word.begins_with_one_of(self, starts: [Str]) -> Bool {
@@ -48,7 +48,10 @@ pub fn words_of(text: Str) -> List<Word> {
     start = at
     at += size
     if is_letter(char) {
-      at += unicode.split_prefix_where(text[at..], next => is_letter(next)).0.size
+      at += unicode.split_prefix_where(
+        text[at..],
+        next => is_letter(next) or is_accent(next),
+      ).0.size
       token: Token = :word(text[start..at].lower_ascii())
       words.push(Word { token, start, end: at, is_letters: true })
     } else if char is not ',' | '/' | prose.fraction_slash and is_in_number(text, start) {
@@ -64,6 +67,9 @@ pub fn words_of(text: Str) -> List<Word> {
 
 // Unicode calls º a letter, but deeds use it as a degree sign.
 fn is_letter(char: Char) -> Bool { unicode.is_letter(char) and char != 'º' }
+
+// An é may be pasted as an e and then its accent, and some alphabets write their vowels that way.
+fn is_accent(char: Char) -> Bool { unicode.category(char) is :nonspacing_mark | :spacing_mark }
 
 // A fraction such as 1/2 or 4½ is one number, even if no call accepts it.
 fn is_in_number(text: Str, at: Size) -> Bool {

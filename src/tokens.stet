@@ -124,14 +124,21 @@ fn is_in_gap(text: Str, at: Size) -> Bool {
 
 // Returns whether the gap from `start` to `end` could be a decimal point, as in "45. 30", "45, 30",
 // "E . 5" or "E ,5". Such a gap is kept as a period, which no reader accepts.
-pub fn may_be_decimal_point(text: Str, start: Size, end: Size) -> Bool {
+fn may_be_decimal_point(text: Str, start: Size, end: Size) -> Bool {
   require start < end <= text.size
 
   if end == text.size or not text[end].is_digit() { return false }
   gap = text.bytes[start..end]
   before: u8 = if start == 0 { ' ' } else { text[start - 1] }
   if before.is_digit() and gap.has(',') { return true }
-  loose = if before.is_letter() { gap[1..] } else { gap }  // The first may end a word.
+  has_loose_point(gap, before.is_letter())
+}
+
+// Returns whether a gap has a period, or a final comma, that doesn't end the word before it.
+pub fn has_loose_point(gap: [u8], follows_letter: Bool) -> Bool {
+  require gap.size > 0
+
+  loose = if follows_letter { gap[1..] } else { gap }
   loose.has('.') or loose.last() is some(',')
 }
 

@@ -147,8 +147,8 @@ fn is_unit(word: Word) -> Bool {
 
 // The call leaves out the punctuation before its distance, so its reader would never see this.
 fn follows_decimal_point(wording: Str, words: [Word], at: Size) -> Bool {
-  (start, end) = (words[at - 1].end, words[at].start)
-  start < end and tokens.may_be_decimal_point(wording, start, end)
+  gap = wording.bytes[words[at - 1].end..words[at].start]
+  not gap.is_empty() and tokens.has_loose_point(gap, words[at - 1].is_letters)
 }
 
 // ## The words around them
