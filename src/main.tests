@@ -1480,6 +1480,26 @@ test "a revoked key can't repeat a request, even after a restart, and other keys
   })
 }
 
+// ## The field that's at fault
+
+test "a bad sort, after, book, name or password is named in its error" {
+  with_server(() => {
+    admin = logged_in("admin")
+    search = save(admin, north_lines)
+    for route in ["courses", "courses.csv"] {
+      for sort in ["page,", "Book"] {
+        expect_refused(admin.get("{search}/{route}?sort={sort}"), "sort")
+      }
+    }
+
+    expect_refused(admin.get("{search}/courses?after=zzz"), "after")
+    expect_refused(admin.get("/deeds?after=zzz"), "after")
+    expect_refused(enter(admin, "a\u{0}b", 1, ["N 1 foot"]), "book")
+    expect_refused(admin.post("/searches", `{"name":"a\u0000"}`), "name")
+    expect_refused(admin.post("/abstractors", `{"name":"ann","password":"x"}`), "password")
+  })
+}
+
 // ## Every route
 
 fn set_up_abstractor(name: Str) -> Customer {
