@@ -6,7 +6,7 @@ import sql
 import tasks
 import server/access_test { Customer }
 import server/db { Schema }
-import server/scenarios { Reply, TestClient, anonymous, as_user, becomes_true, kill, start }
+import server/scenarios { Reply, TestClient, anonymous, as_user, becomes_true, kill, start, wait }
 import server/test_db
 import server/two_worlds
 import ./books
@@ -1497,6 +1497,83 @@ test "a bad sort, after, book, name or password is named in its error" {
     expect_refused(enter(admin, "a\u{0}b", 1, ["N 1 foot"]), "book")
     expect_refused(admin.post("/searches", `{"name":"a\u0000"}`), "name")
     expect_refused(admin.post("/abstractors", `{"name":"ann","password":"x"}`), "password")
+  })
+}
+
+// The last is a sort with too many keys, and is too long for anything else.
+fn odd_texts() -> List<Text> {
+  ["", " ", "Book", "a.b", "-1", "a\u{0}", "admin", "password", "page,".repeat(1_000) + "page"]
+}
+
+// Checks the replies to a request that's right apart from `field`. Some values may be fine.
+fn expect_only_fault(field: Str, replies: [Reply]) {
+  refusals = replies.filter(reply => reply.status() >= 400)
+  expect not refusals.is_empty()
+  for refusal in refusals { expect refusal.text_at("field") == field }
+}
+
+test "whatever is wrong with a value in a query, the error names it" {
+  with_server(() => {
+    admin = logged_in("admin")
+    _ = enter(admin, "1", 1, ["N 1 foot"])
+    (courses, adjoiners) = ("{save(admin, north_lines)}/courses", "/deeds/1/courses/1/adjoiners")
+    (path, names) = each(
+      ("/deeds", "book page unread limit after"),
+      ("/searches", "limit after"),
+      ("/keys", "limit after"),
+      ("{courses}", "sort limit after"),
+      ("{courses}.csv", "sort"),
+      ("{adjoiners}", "bearing_within distance_within sort limit after"),
+      ("{adjoiners}.csv", "bearing_within distance_within sort"),
+    )
+    for name in names.words() {
+      replies = odd_texts().map(text => admin.get("{path}?{name}={text.percent_encode()}"))
+      expect_only_fault(name, replies)
+    }
+  })
+}
+
+test "whatever is wrong with a value in a body, the error names it" {
+  // Each value takes the place of the question mark.
+  (method, path, body, field) = each(
+    ("POST", "/login", `{"name":?,"password":"admin's password"}`, "name"),
+    ("POST", "/login", `{"name":"admin","password":?}`, "password"),
+    ("POST", "/password", `{"old_password":?,"new_password":"metes and bounds"}`, "old_password"),
+    ("POST", "/password", `{"old_password":"admin's password","new_password":?}`, "new_password"),
+    ("POST", "/abstractors", `{"name":?,"password":"metes and bounds"}`, "name"),
+    ("POST", "/abstractors", `{"name":"ann","password":?}`, "password"),
+    ("POST", "/keys", `{"label":?,"password":"admin's password"}`, "label"),
+    ("POST", "/keys", `{"label":"a","password":?}`, "password"),
+    ("POST", "/deeds", `{"book":?,"page":1,"calls":["N 1 foot"]}`, "book"),
+    ("POST", "/deeds", `{"book":"1","page":?,"calls":["N 1 foot"]}`, "page"),
+    ("POST", "/deeds", `{"book":"1","page":1,"calls":[?]}`, "calls[0]"),
+    ("POST", "/deeds", `{"book":"1","page":1,"description":?}`, "description"),
+    ("PUT", "/deeds/1/courses/1", `{"call":?}`, "call"),
+    ("POST", "/searches", `{"name":?}`, "name"),
+    ("POST", "/searches", `{"name":"a","bearing":{"from":?,"to":"5"}}`, "bearing.from"),
+    ("POST", "/searches", `{"name":"a","bearing":{"from":"5","to":?}}`, "bearing.to"),
+    ("POST", "/searches", `{"name":"a","distance":{"min":?}}`, "distance.min"),
+    ("POST", "/searches", `{"name":"a","distance":{"max":?}}`, "distance.max"),
+    ("POST", "/searches", `{"name":"a","direction":?}`, "direction"),
+  )
+  with_server(() => {
+    admin = logged_in("admin")
+    _ = paste(admin, "1", 1, "thence up")
+    var replies = List<Reply>()
+    for value in odd_texts().map(text => json.quote(text)) + ["0", "[]"] {
+      reply = admin.call(method, path, body.replace("?", value))
+
+      // A failed login mustn't say whether it was the name or the password that was wrong.
+      if path == "/login" and reply.status() == 401 {
+        expect not reply.body.contains("field")
+      } else {
+        replies.push(reply)
+      }
+
+      wait(1h)  // Or else the wrong passwords would lock the account.
+    }
+
+    expect_only_fault(field, replies)
   })
 }
 
