@@ -46,7 +46,7 @@
 - A pasted bearing with an angle begins at the last north or south that it can. So `thence along U.S. 40, N 5 E 1 rod` has just one, and is read.
 - In a pasted course, `rd` directly after a digit isn't a unit, even in `3 1/2rd`. It's still rods in `3½rd`, `3 rd` and `3rds`.
 - A pasted course's wording may end with just "and" after its distance, even if it's the last course.
-- A description that has a NUL character is refused, since it couldn't be stored as it is.
+- A description, a book, a search's name or a key's label that has a NUL character is refused, since it couldn't be stored as it is.
 - Apart from typing a call for a pasted course, deeds and searches aren't edited. To correct one, remove it and enter it again.
 - A `PUT` of a call looks at the deed, then at who is asking, then at the course, and then reads the call. So another abstractor gets 403 even for a missing course.
 - `GET /deeds?unread=false` lists every deed, and no list shows an `opening`.

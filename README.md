@@ -74,7 +74,7 @@ Send a session's token or a script's key as a bearer token. In replies, azimuths
 - **`sort`** lists any of `book`, `page`, `deed_id`, `number`, `call`, `azimuth` and `distance`, with a minus sign for descending. Results follow those fields, and a minus sign turns only the one that it's on. Results that tie on all of them, or that have no `sort`, are in ascending order of book, page, entry (`deed_id`) and course (`number`). So `sort=-book,-page` lists the latest recording first, with each deed's courses first to last.
 - **Lists** take a `limit`, and the last page's `next` as `after`. The list of abstractors isn't paged.
 - **There's no limit on one caller's searches,** so a script that runs many at once can slow the office down.
-- **An error** is JSON with an `error`, and the `field` if one is at fault, such as `calls[3]`.
+- **An error** is JSON with an `error`, and the `field` if one is at fault, such as `calls[3]`, `sort` or `new_password`. A failed login doesn't say whether the name or the password was wrong.
 - **To retry a deed or a search safely,** send the same `idempotency-key` header again.
 
 ## Pasting a description

@@ -8,6 +8,7 @@ import server/members_sql
 import server/verbs { Verbs }
 import ./access
 import ./database
+import ./fields
 
 pub fn add_routes(edit router: http.Router<Text>) {
   router.write("POST /logout", log_out)
@@ -25,7 +26,7 @@ pub fn add_routes(edit router: http.Router<Text>) {
 
 // The library slows down anyone who guesses passwords.
 fn log_in(_: Anyone<NoLimit>, request: Request) -> Response {
-  members.log_in_by_name(request, database.accounts)
+  members.log_in_by_name(request, database.accounts) catch e { fail fields.blame_account(e) }
 }
 
 fn log_out(caller: SignedIn<Text>, request: Request) -> Response {
@@ -43,20 +44,28 @@ fn change_password(caller: SignedIn<Text>, request: Request, change: PasswordCha
     change.new_password,
     database.accounts,
     (_, member) => member.to_response(),
-  )
+  ) catch e {
+    fail fields.blame_account(e, password: "old_password", new_password: "new_password")
+  }
 }
 
 data NewAbstractor is Json { name: Text, password: Text }
 data Hashed { name: Text, password: PasswordHash }
 
 fn hash_first_password(_: Staff<Text>, take _key: http.CallKey, new: NewAbstractor) -> Hashed {
-  Hashed { name: new.name, password: members.hash_password(new.password, database.accounts) }
+  password = members.hash_password(new.password, database.accounts) catch e {
+    fail fields.blame_account(e)
+  }
+
+  Hashed { name: new.name, password }
 }
 
 fn add_abstractor(_: Staff<Text>, edit tx: Tx, new: Hashed) -> Response {
-  members.add_account(edit tx, new.name, new.password, database.accounts)
-    .to_member()
-    .to_response(201)
+  added = members.add_account(edit tx, new.name, new.password, database.accounts) catch e {
+    fail fields.blame_account(e)
+  }
+
+  added.to_member().to_response(201)
 }
 
 // This is what `Member.to_response` sends. A Member's own JSON is its saved form, with other names.

@@ -1,8 +1,10 @@
 // The names of deed books, such as 112 or DB 12-A.
 import unicode
 
+// Postgres can't store a NUL.
 pub type Book = Text
-  where not it.is_blank() and it.char_count() <= 40, "must have 1 to 40 characters"
+  where not it.is_blank() and it.char_count() <= 40 and not it.has(0),
+    "must have 1 to 40 characters, and no NUL"
 
 // Returns the text by which a book is found and sorted. Case, extra spaces and leading zeros don't
 // count. Each number follows its count of digits, so that book 9 comes before book 10. Keys are

@@ -13,6 +13,7 @@ import ./bearings { Azimuth }
 import ./books { Book }
 import ./courses { CallText, Contents, Course }
 import ./distances { Distance }
+import ./fields
 
 pub fn add_read_routes(edit router: http.Router<Text>) {
   router.read("GET /deeds", list_deeds)
@@ -153,7 +154,9 @@ fn list_deeds(_: SignedIn<Text>, listing: Listing, paging: owned.Wanted<100>) ->
       rows.where("id in (select course.deed_id from {access.courses()} where course.call is null)")
   }
 
-  db.page<Heading>(rows, "book_key, page, id", paging.page())
+  db.page<Heading>(rows, "book_key, page, id", paging.page()) catch e {
+    fail fields.blame(e, "after")
+  }
 }
 
 fn show_deed(_: SignedIn<Text>, edit tx: Tx, id: Id<Deeds>) -> Deed {

@@ -15,6 +15,7 @@ import ./bearings { Azimuth }
 import ./books
 import ./criteria { Criteria }
 import ./distances { Distance }
+import ./fields
 
 // Fields to sort by, as in ?sort=-distance,book. Ties stay in the order of the deed books.
 pub data Order is http.Query { sort: Text = "" }
@@ -90,8 +91,12 @@ fn Lookup.query(self) -> db_query.Query {
       and sort == with_tie_breakers(filters.parse_sort(@order.sort))
   }
 
-  sort = with_tie_breakers(filters.parse_sort(@order.sort))
-  db_query.build("courses", @criteria.filter(@except_deed), sort, _ => courses_table())
+  {
+    sort = with_tie_breakers(filters.parse_sort(@order.sort))
+    db_query.build("courses", @criteria.filter(@except_deed), sort, _ => courses_table())
+  } catch e {
+    fail fields.blame(e, "sort")
+  }
 }
 
 pub fn Lookup.page(self, paging: Paging) -> Page<Hit> {
@@ -109,7 +114,8 @@ pub fn Lookup.page(self, paging: Paging) -> Page<Hit> {
     }
   }
 
-  found = @query().page<Recorded>(paging.page())
+  query = @query()
+  found = query.page<Recorded>(paging.page()) catch e { fail fields.blame(e, "after") }
   hits = found.items.map(course => {
     Hit { course: format.Flat(course), is_reversed: @criteria.found_reversed(course.azimuth) }
   })

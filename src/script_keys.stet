@@ -11,6 +11,7 @@ import server/members_sql
 import server/owned
 import server/verbs { Verbs }
 import ./database
+import ./fields
 
 pub fn add_routes(edit router: http.Router<Text>) {
   router.with(members.slow, group => group.write("POST /keys", add_key))
@@ -23,17 +24,25 @@ data NewKey is Json { label: Text, password: Password }
 // A key outlasts the session that makes it, so this asks for the password. The key is only ever
 // shown in this reply.
 fn add_key(caller: SignedIn<Text>, request: Request, new: NewKey) -> Response {
-  members.confirm_caller(request, caller, new.password, database.accounts)
+  members.confirm_caller(request, caller, new.password, database.accounts) catch e {
+    fail fields.blame_account(e)
+  }
+
   idempotency_sql.write(request, caller, tx => {
     token = auth.new_prefixed_token("key_")
     options = api_keys_sql.Options { sessions: database.accounts.sessions() }
-    key = api_keys_sql.add(edit tx, caller, new.label, token, options, :member)
+    key = api_keys_sql.add(edit tx, caller, new.label, token, options, :member) catch e {
+      fail fields.blame(e, "label")
+    }
+
     http.json(201, json.encode(key)).with_token("key", token)
   })
 }
 
 fn list_keys(caller: SignedIn<Text>, paging: owned.Wanted<100>) -> Page<Key> {
-  api_keys_sql.list(caller.owner(), paging.page(), members_sql.account_of)
+  api_keys_sql.list(caller.owner(), paging.page(), members_sql.account_of) catch e {
+    fail fields.blame(e, "after")
+  }
 }
 
 fn revoke_key(caller: SignedIn<Text>, edit tx: Tx, id: Str) {

@@ -13,6 +13,7 @@ import ./bearings { Azimuth }
 import ./calls
 import ./criteria { Criteria, Direction }
 import ./distances { Distance }
+import ./fields
 import ./grammar
 import ./results { Hit, Lookup, Order, Paging }
 
@@ -25,7 +26,10 @@ pub fn add_routes(edit router: http.Router<Text>) {
   router.with(results.sheet_limits, group => group.read("GET /searches/:id/courses.csv", download))
 }
 
-type Name = Text where not it.is_blank() and it.char_count() <= 200, "must have 1 to 200 characters"
+// Postgres can't store a NUL.
+type Name = Text
+  where not it.is_blank() and it.char_count() <= 200 and not it.has(0),
+    "must have 1 to 200 characters, and no NUL"
 
 // The ends of the ranges are written as they would be in a call.
 data BearingLimits { from: Text, to: Text }
@@ -150,7 +154,9 @@ fn add_search(caller: SignedIn<Text>, edit tx: Tx, new: NewSearch) -> Created<Se
 }
 
 fn list_searches(caller: SignedIn<Text>, paging: owned.Wanted<100>) -> Page<Search> {
-  db.page<Search>(access.own_searches(caller), "saved_at, id", paging.page())
+  db.page<Search>(access.own_searches(caller), "saved_at, id", paging.page()) catch e {
+    fail fields.blame(e, "after")
+  }
 }
 
 // Someone else's search gets 404, as if it didn't exist.
