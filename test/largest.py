@@ -34,6 +34,11 @@ def check_descriptions(token):
         assert paste(token, description + filler[0], 400)["field"] == "description"
     assert paste(token, "thence " * (MAX_DESCRIPTION // 7), 400)["field"] == "description"
 
+    # Each of these openings is searched to its end for a bearing or a distance.
+    for filler in ["N 1 ", "N 1 x ", "N ½ ", "½", "runs ", "runs 1 ", "e\u0301", "\u0301"]:
+        opening = ("N 1 " + filler * MAX_DESCRIPTION)[:MAX_DESCRIPTION - len(" thence")] + " "
+        assert paste(token, opening + "thence")["opening"] == opening
+
     wording = "thence N 1 E 1 foot to ".ljust(MAX_DESCRIPTION // MAX_CALLS, "\U0001f4d5")
     pasted = paste(token, wording * (MAX_CALLS - 1) + "thence up")
     assert [course["distance"] for course in pasted["courses"]] == [100] * (MAX_CALLS - 1) + [None]
@@ -42,6 +47,7 @@ def check_descriptions(token):
     assert timed(token, "GET", "/deeds?unread=true")["items"][-1]["id"] == pasted["id"]
     typed = timed(token, "PUT", f"{path}/courses/{MAX_CALLS}", {"call": LONGEST_CALL})
     assert typed["courses"][-1]["distance"] == 12050
+    assert timed(token, "PUT", f"{path}/courses/1", {"call": LONGEST_CALL})["courses"][0]["distance"] == 12050
 
 
 def check_fractions(token):
