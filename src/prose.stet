@@ -48,10 +48,8 @@ pub fn words_of(text: Str) -> List<Word> {
     start = at
     at += size
     if is_letter(char) {
-      at += unicode.split_prefix_where(
-        text[at..],
-        next => is_letter(next) or is_accent(next),
-      ).0.size
+      (rest, _) = unicode.split_prefix_where(text[at..], next => is_letter(next) or is_accent(next))
+      at += rest.size
       token: Token = :word(text[start..at].lower_ascii())
       words.push(Word { token, start, end: at, is_letters: true })
     } else if char is not ',' | '/' | prose.fraction_slash and is_in_number(text, start) {
