@@ -87,7 +87,7 @@ api "$URL/deeds?unread=true"
 api -X PUT $URL/deeds/3/courses/2 --json '{"call": "S 10 E 200 feet"}'
 ```
 
-**These rules go by form alone, so proofread the reply.** For example, `thence N 45 E 100 feet to a pin, and on twenty feet` is read as 100 feet, and `thence at right angles to the line N 45 E 100 feet` as N 45 E. A course that was misread isn't listed as unread, but you can type over it.
+**These rules go by form alone, so proofread the reply.** For example, `thence N 45 E 100 feet to a pin, and on twenty feet` is read as 100 feet, and `thence at right angles to the line N 45 E 100 feet` as N 45 E. A course that was misread isn't listed as unread, but you can type over it. That goes for deeds that were pasted under older rules too, which aren't read again. A first course that was left in the opening has no number to type over, so remove that deed and paste it with a "thence" added.
 
 **A course with no "thence" needs one added** before you paste. Otherwise it's taken as part of the course before it, or of the opening.
 
@@ -98,7 +98,7 @@ A pasted deed shows its `opening`, and each course's `wording` and `is_typed`. A
 
 ### Reading
 A course is read if it has a bearing and then a distance, each spelled as in a call, and all of these hold:
-- The bearing directly follows "thence", or it has an angle and follows white space. If a compass point directly follows "thence" or "thence due", the bearing begins there, so `thence West along County Road N 50 E 330 feet` is unread.
+- The bearing directly follows "thence", or it has an angle and follows white space. If a compass point directly follows "thence" or "thence due", the bearing begins there, so `thence West along County Road N 50 E 330 feet` is unread. "Westerly" and "Northwest" aren't points, so with one of those it would be read as N 50 E.
 - Between the two is nothing, "for", "a distance of" or "for a distance of". After a bearing with an angle there may instead be text that begins with "along" or "with", if it ends with "distance of" or has no digit and no word for a unit. After such text, the distance doesn't touch a letter before it, as in a scan's `l20 feet`, and the word before it isn't "and", as in `one mile and 200 feet`.
 - After the distance the wording ends, or ends with just "and", or goes on with "to", "along", "with" or "more or less".
 - The rest has no other bearing with an angle, no number directly followed by a unit, and none of the words curve, curving, arc, radius and chord.
@@ -125,14 +125,14 @@ The numbers are those of the rules in NOTES.md. A proof sees which functions are
 For a pasted course, the proofs about reading cover only the words that were picked out as its `call`. No proof says that those are the right words, or that every line in the description became a course.
 
 **Reading calls (1, 2, 15, 16)**
-- Proved for every text: a call, a range's end or a tolerance is accepted just if it fits the grammar in src/spelling.stet and src/grammar.stet, and is then read as what that says it means. No text has two meanings, and none makes a reader panic.
+- Proved for every text: a call, a range's end or a tolerance is accepted just if it fits the grammar in src/spelling.stet and src/grammar.stet, and is then read as what that says it means. That includes the limit on a distance's later parts. No text has two meanings, and none makes a reader panic.
 - Proved: each quadrant's angle becomes the spec's azimuth, below 1,296,000, and due north is 0 on either side. Chains, rods, feet and links add up exactly, and nothing is rounded.
 - Proved, once a text has been split into a number and one of the five fractions: a fraction of a degree is the same as its minutes, so 12½° is 12°30'. A distance such as 40½ poles is exactly that long, or is refused.
-- Proved, once a text has been split into two numbers that each have a unit: if they give the same length, and the first number is at least 1, it's refused.
+- Proved, once a distance has been split into just a number, a unit, a number and a unit: it's refused if each half alone would be read as the same length, and the first number is at least 1.
 - Proved: no digit or letter is dropped when a call, a range's end or a tolerance is split into words. One that has a broken decimal, such as `45. 30`, is refused.
 - Proved: one that has a comma directly before a digit, as in `E ,5 chains`, is refused too. The exceptions are a comma directly after a letter from A to Z, and a comma with a digit before it and just three after it, as in `1,320`.
 - Only tested: that `12½`, `12 1/2` and `12-1/2` are all accepted as the same number, and that searches and adjoiners find such a line like any other.
-- Only tested: that the grammar has the spellings that deeds use, that the spellings from before fractions mean what they did, and which reason a refusal gives.
+- Only tested: that the grammar has the spellings that deeds use, that the spellings from before fractions mean what they did, and which reason and `field` a refusal gives.
 - Checked at run time: the database refuses an azimuth that's out of range, or a negative distance.
 
 **Searches and adjoiners (3, 4)**
