@@ -124,7 +124,7 @@ The numbers are those of the rules in NOTES.md. A proof sees which functions are
 
 For a pasted course, the proofs about reading cover only the words that were picked out as its `call`. No proof says that those are the right words, or that every line in the description became a course.
 
-**Reading calls (1, 2, 15, 16)**
+**Reading calls (1, 2, 3)**
 - Proved for every text: a call, a range's end or a tolerance is accepted just if it fits the grammar in src/spelling.stet and src/grammar.stet, and is then read as what that says it means. That includes the limit on a distance's later parts. No text has two meanings, and none makes a reader panic.
 - Proved: each quadrant's angle becomes the spec's azimuth, below 1,296,000, and due north is 0 on either side. Chains, rods, feet and links add up exactly, and nothing is rounded.
 - Proved, once a text has been split into a number and one of the five fractions: a fraction of a degree is the same as its minutes, so 12½° is 12°30'. A distance such as 40½ poles is exactly that long, or is refused.
@@ -135,17 +135,17 @@ For a pasted course, the proofs about reading cover only the words that were pic
 - Only tested: that the grammar has the spellings that deeds use, that the spellings from before fractions mean what they did, and which reason and `field` a refusal gives.
 - Checked at run time: the database refuses an azimuth that's out of range, or a negative distance.
 
-**Searches and adjoiners (3, 4)**
+**Searches and adjoiners (4, 5)**
 - Proved: a search is saved only after its texts have been read as the ranges that they mean. A saved one's filter passes just the courses in its row's ranges, across north too, in the direction that's asked for.
 - Proved: the filter for adjoiners passes just the courses of other deeds that are within the tolerances of the line, from either end. A bearing with both of its letters swapped has the opposite azimuth.
 - Proved: that filter is the one that a page's or a sheet's query is built from. On a page and in a sheet's row, a course that passes it is marked as reversed just if it only matched from its other end, or the search is only for reversed calls.
 - Only tested: the SQL that puts those ranges in a search's row and fetches a search or a line, that the database's answers agree with the filter, and the rest of a sheet. test/model.py compares them with a plain model. Which books a sheet marks is tested against a list, and not in a spreadsheet.
 
-**Whole deeds (5)**
+**Whole deeds (8)**
 - Proved: nothing of a deed is written until all of its calls, or its description, have been read. Entering it by calls succeeds only after an insert of one course for each call, in order, with what that call means. The only other route that writes courses is the one for typing a call.
 - Only tested: that the deed and its courses are committed together and once, and removed together, despite crashes and lost replies. Nothing stops another program from changing the tables.
 
-**Pasted deeds and typed calls (12, 13)**
+**Pasted deeds and typed calls (9, 10)**
 - Proved: the opening that's cut from a description and the wordings of the courses that are inserted, joined in order, are exactly the text that was pasted. Typing a call saves the course that was fetched with the same number and wording.
 - Proved: each course that's inserted or saved has the azimuth and distance that its `call` means, or else has none of the three.
 - Proved: a typed call is read like one of `calls`, replaces any call that the course had, and is only saved on a course that has a pasted wording.
@@ -153,18 +153,18 @@ For a pasted course, the proofs about reading cover only the words that were pic
 - Only tested: the SQL that stores the opening, fetches the course to type, leaves unread courses out of results and lists their deeds, and that a reply shows what's stored. `stet test` rejects a statement that updates an opening or a wording.
 - Checked at run time: the database refuses a course that has only some of a call, an azimuth and a distance.
 
-**Privacy, and who changes a deed (6, 14)**
+**Privacy, and who changes a deed (11, 12)**
 - Proved: every statement on searches gets its rows from the library's rule for the caller's own. Someone who isn't an admin gets deeds to change only from the rule for those that they entered, and a typed call is saved only among the courses of the deeds that its caller may change.
 - Only tested: that those rules pick the right rows, that sign-in finds the right person and whether they're an admin, and that another abstractor, an admin or a stranger gets the same replies whether or not a search was saved. Timing isn't compared, and the server's log shows who saved a search and when.
 
-**Keys (7, 14)**
+**Keys (13)**
 - Proved: of the routes that are opened to keys, only saving and removing a search write. None of them can change a deed or make a key.
 - Only tested: that the library turns a key away from the other routes, and that a key stops working.
 
-**Order and pages (8, 9)**
+**Order and pages (6, 7)**
 - Proved: the query's sort is the one that was asked for, and then book, page, entry and course, ascending. A page has just the courses that the query returned, in its order, and a sheet reads that same query.
 - Only tested: how books compare, and that the database's order, pages and sheets agree with test/model.py.
 
-**Admins (10, 11)**
+**Admins (14, 15)**
 - Proved: only one route disables anyone, and it never disables the id of the admin who calls it.
 - Only tested: that an admin can disable and enable everyone else and that nobody else can, that a disabled person's sessions, keys and logins are refused, and that admins who disable one another at once never all succeed. That last relies on the library's check of the caller in each change.
