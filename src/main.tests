@@ -4,16 +4,15 @@ import json
 import sql
 import tasks
 import server/access_test { Customer }
-import server/db { Schema }
 import server/scenarios { Reply, TestClient, anonymous, as_user, becomes_true, kill, start, wait }
 import server/test_db
 import server/two_worlds
 import ./books
 import ./scenes/helpers {
   add_abstractor, add_key, all_of, anns_description, count_rows, enter, enter_north_lines,
-  expect_order, expect_refused, first_admin, id_of, is_committed, log_in, logged_in, new_account,
-  north_lines, of_courses, paste, rejoined, rows_of, save, script_with, set_up_neighbors, type_in,
-  with_server,
+  expect_courses, expect_refused, id_of, is_committed, log_in, logged_in, new_account, north_lines,
+  of_courses, paste, rejoined, rows_of, save, script_with, set_up_neighbors, type_in,
+  with_older_database, with_server,
 }
 
 with scenarios
@@ -273,8 +272,8 @@ test "a deed with one bad call isn't stored, and the reply says which" {
   with_server(() => {
     ann = add_abstractor("ann")
     refused = enter(ann, "112", 40, ["N 45 E 10 feet", "N 95 E 10 feet"])
-    expect refused.status() == 400
-    expect refused.text_at("field") == "calls[1]" and refused.text_at("code") == "over_right_angle"
+    expect_refused(refused, "calls[1]")
+    expect refused.text_at("code") == "over_right_angle"
     expect enter(ann, "112", 40, ["45 E"]).text_at("error")
       == "calls[0]: needs a bearing such as N 45°30' E"
     expect enter(ann, "112", 40, []).status() == 400
@@ -294,24 +293,29 @@ test "a deed with a comma that could be a decimal point isn't stored" {
       `N 45°30',15" E 10 ft`,
       "N 45 E 4 chains ,5 links",
     ] {
-      refused = enter(ann, "112", 40, ["N 10 E 5 feet", call])
-      expect refused.status() == 400 and refused.text_at("field") == "calls[1]"
+      expect_refused(enter(ann, "112", 40, ["N 10 E 5 feet", call]), "calls[1]")
     }
 
     expect count_rows() == [["0", "0"]]
   })
 }
 
+// Gives the only deed's first course a `call` that an older build could have stored. After a
+// restart, the deed has to show these `distances`, and `search` has to find just that call.
+fn expect_not_read_again(client: TestClient, call: Str, distances: Str, search: Str) {
+  expect is_committed("update course set call = {call} where number = 1")
+  kill()
+  start([])
+  expect of_courses(client.get("/deeds/1"), "distance") == distances
+  expect all_of(client, "{save(client, search)}/courses", "call") == [call]
+}
+
 test "a deed that was stored with such a comma is still shown and found as it was" {
   with_server(() => {
     ann = add_abstractor("ann")
     _ = enter(ann, "112", 40, ["N 45 E 5 chains"])
-    expect is_committed("update course set call = 'N 45 E ,5 chains'")
-    kill()
-    start([])
-    expect ann.get("/deeds/1").int_at("courses.0.distance") == 33_000
-    path = save(ann, `{"name":"a","distance":{"min":"5 chains"}}`)
-    expect all_of(ann, "{path}/courses", "call") == ["N 45 E ,5 chains"]
+    search = `{"name":"a","distance":{"min":"5 chains"}}`
+    expect_not_read_again(ann, "N 45 E ,5 chains", distances: "33000", search)
   })
 }
 
@@ -351,7 +355,7 @@ test "a deed from when only plain spaces were tidied has the key that a new one 
       from generate_series(1, 12288) n, chr(n) c where n = 11 or n >= 127
       """,
   ]
-  test_db.run(main, database.Migrations.steps[..9], settings: first_admin, inserts: inserts, () => {
+  with_older_database(migrations: 9, inserts, () => {
     for row in test_db.rows("select book, book_key from deed") {
       expect row[0].map(book => books.key_of(book)) == row[1]
     }
@@ -441,8 +445,7 @@ test "a search with a bad range is refused, and the reply says where" {
       (`{"name":"a","bearing":{"from":"355","to":"N 4°,5 E"}}`, "bearing.to"),
       (`{"name":"a","direction":"backward"}`, "direction"),
     ] {
-      refused = ann.post("/searches", search)
-      expect refused.status() == 400 and refused.text_at("field") == field
+      expect_refused(ann.post("/searches", search), field)
     }
 
     expect ann.get("/searches").int_at("items.size") == 0
@@ -471,7 +474,7 @@ test "searches are listed as they were saved, and those from before random ids k
       select 'old', n::text, 0, 0, 0, 0, 'either' from generate_series(1, 3) n
       """,
   ]
-  test_db.run(main, database.Migrations.steps[..8], settings: first_admin, inserts: inserts, () => {
+  with_older_database(migrations: 8, inserts, () => {
     admin = logged_in("admin")
     expect is_committed("update search set owner_id = (select id from st_member where role = 1)")
     for name in 4..=9 {
@@ -603,8 +606,8 @@ test "a tolerance reaches across north" {
     path = "/deeds/{id}/courses/1/adjoiners"
     expect all_of(ann, path, "call") == []
     expect all_of(ann, "{path}?bearing_within=0-30&distance_within=1ft", "call") == near
-    expect ann.get("{path}?bearing_within=91").text_at("field") == "bearing_within"
-    expect ann.get("{path}?distance_within=1").text_at("field") == "distance_within"
+    expect_refused(ann.get("{path}?bearing_within=91"), "bearing_within")
+    expect_refused(ann.get("{path}?distance_within=1"), "distance_within")
   })
 }
 
@@ -614,8 +617,7 @@ test "a tolerance with a comma that could be a decimal point is refused" {
     _ = enter(ann, "1", 1, ["N 1 foot"])
     for route in ["adjoiners", "adjoiners.csv"] {
       for (field, text) in [("distance_within", ",5ft"), ("bearing_within", ",5")] {
-        refused = ann.get("/deeds/1/courses/1/{route}?{field}={text}")
-        expect refused.status() == 400 and refused.text_at("field") == field
+        expect_refused(ann.get("/deeds/1/courses/1/{route}?{field}={text}"), field)
       }
     }
   })
@@ -690,8 +692,8 @@ test "a sheet leaves an ordinary book as it is, and marks no book twice" {
 
 // ## The order of ties
 
-// A and B share a page, and C is in an earlier book. Their ids are 1, 2 and 3.
-fn enter_deeds_a_b_c(client: TestClient) {
+// Deeds 1 and 2 share a page, and deed 3 is in an earlier book.
+fn enter_tying_deeds(client: TestClient) {
   _ = enter(client, "112", 40, ["N 2 E 5 chains", "S 88 E 120 feet"])
   _ = enter(client, "112", 40, ["S 2 W 330 feet", "N 88 W 120 feet"])
   _ = enter(client, "98", 7, ["N 2 E 20 rods", "S 2 W 5 chains"])
@@ -700,21 +702,21 @@ fn enter_deeds_a_b_c(client: TestClient) {
 test "a minus sign turns only its own field of a search, and ties stay ascending" {
   with_server(() => {
     ann = add_abstractor("ann")
-    enter_deeds_a_b_c(ann)
+    enter_tying_deeds(ann)
     path = "{save(ann, `{"name":"all"}`)}/courses"
-    expect_order(ann, path, "-book,-page", "A1 A2 B1 B2 C1 C2")
-    expect_order(ann, path, "book,page,-distance", "C1 C2 A1 B1 A2 B2")
-    expect_order(ann, path, "-book,-page,-deed_id", "B1 B2 A1 A2 C1 C2")
-    expect_order(ann, path, "-book,-page,-number", "A2 B2 A1 B1 C2 C1")
-    expect_order(ann, path, "-distance", "C1 C2 A1 B1 A2 B2")
+    expect_courses(ann, path, "1:1 1:2 2:1 2:2 3:1 3:2", sort: "-book,-page")
+    expect_courses(ann, path, "3:1 3:2 1:1 2:1 1:2 2:2", sort: "book,page,-distance")
+    expect_courses(ann, path, "2:1 2:2 1:1 1:2 3:1 3:2", sort: "-book,-page,-deed_id")
+    expect_courses(ann, path, "1:2 2:2 1:1 2:1 3:2 3:1", sort: "-book,-page,-number")
+    expect_courses(ann, path, "3:1 3:2 1:1 2:1 1:2 2:2", sort: "-distance")
   })
 }
 
 test "adjoiners from the latest recording back keep each deed's courses in order" {
   with_server(() => {
     ann = add_abstractor("ann")
-    enter_deeds_a_b_c(ann)
-    expect_order(ann, "/deeds/1/courses/1/adjoiners", "-book,-page", "B1 C1 C2")
+    enter_tying_deeds(ann)
+    expect_courses(ann, "/deeds/1/courses/1/adjoiners", "2:1 3:1 3:2", sort: "-book,-page")
   })
 }
 
@@ -761,8 +763,7 @@ test "a deed needs either its calls or a description with a thence, or nothing i
       "thence".pad_end(200_001),
       "thence \u{0}",
     ] {
-      refused = paste(ann, "1", 1, text)
-      expect refused.status() == 400 and refused.text_at("field") == "description"
+      expect_refused(paste(ann, "1", 1, text), "description")
     }
 
     for rest in ["", `,"calls":["N 1 foot"],"description":"thence N 1 foot"`] {
@@ -775,35 +776,35 @@ test "a deed needs either its calls or a description with a thence, or nothing i
 
 test "a pasted deed's courses are found like any other, unless they're unread" {
   with_server(() => {
-    (_, bob) = set_up_neighbors()
-    path = "{save(bob, `{"name":"all"}`)}/courses"
-    expect_order(bob, path, "", "A1 A3 A4 B1 B2")
-    expect_order(bob, path, "-call", "A4 A3 A1 B2 B1")
-    expect all_of(bob, "{path}?limit=100", "number") == ["1", "3", "4", "1", "2"]
+    (_, bo) = set_up_neighbors()
+    path = "{save(bo, `{"name":"all"}`)}/courses"
+    expect_courses(bo, path, "1:1 1:3 1:4 2:1 2:2")
+    expect_courses(bo, path, "1:4 1:3 1:1 2:2 2:1", sort: "-call")
+    expect all_of(bo, "{path}?limit=100", "number") == ["1", "3", "4", "1", "2"]
 
-    expect_order(bob, "/deeds/2/courses/2/adjoiners", "", "A3")
-    expect all_of(bob, "/deeds/2/courses/2/adjoiners", "is_reversed") == ["true"]
-    expect_order(bob, "/deeds/2/courses/1/adjoiners", "", "")
+    expect_courses(bo, "/deeds/2/courses/2/adjoiners", "1:3")
+    expect all_of(bo, "/deeds/2/courses/2/adjoiners", "is_reversed") == ["true"]
+    expect_courses(bo, "/deeds/2/courses/1/adjoiners", "")
     for route in ["adjoiners", "adjoiners.csv"] {
-      expect bob.get("/deeds/1/courses/2/{route}").status() == 409
+      expect bo.get("/deeds/1/courses/2/{route}").status() == 409
     }
   })
 }
 
 test "the deeds that have an unread course are listed, by book, page and pages" {
   with_server(() => {
-    (ann, bob) = set_up_neighbors()
-    expect all_of(bob, "/deeds?unread=true", "id") == ["1"]
-    expect all_of(bob, "/deeds?unread=true&book=13", "id") == []
+    (ann, bo) = set_up_neighbors()
+    expect all_of(bo, "/deeds?unread=true", "id") == ["1"]
+    expect all_of(bo, "/deeds?unread=true&book=13", "id") == []
 
     _ = paste(ann, "12", 40, "thence N 1 foot")
-    _ = paste(bob, "12", 7, "thence up; thence down")
+    _ = paste(bo, "12", 7, "thence up; thence down")
     _ = paste(ann, "9", 40, "thence up")
-    expect all_of(bob, "/deeds?unread=true&limit=1", "id") == ["5", "4", "1"]
-    expect all_of(bob, "/deeds?unread=true&book=12", "id") == ["4", "1"]
-    expect all_of(bob, "/deeds?unread=true&page=40", "id") == ["5", "1"]
-    expect all_of(bob, "/deeds?unread=false", "id") == ["5", "4", "1", "3", "2"]
-    expect not bob.get("/deeds").contains("opening")
+    expect all_of(bo, "/deeds?unread=true&limit=1", "id") == ["5", "4", "1"]
+    expect all_of(bo, "/deeds?unread=true&book=12", "id") == ["4", "1"]
+    expect all_of(bo, "/deeds?unread=true&page=40", "id") == ["5", "1"]
+    expect all_of(bo, "/deeds?unread=false", "id") == ["5", "4", "1", "3", "2"]
+    expect not bo.get("/deeds").contains("opening")
   })
 }
 
@@ -828,21 +829,15 @@ test "a deed from before pasting is shown as it was, and so is a new one with ca
       insert into course values (1, 1, 'N 1 foot', 0, 100)
       """,
   ]
-  test_db.run(
-    main,
-    database.Migrations.steps[..10],
-    settings: first_admin,
-    inserts: inserts,
-    () => {
-      admin = logged_in("admin")
-      old_deed = `{"id":1,"book":"1","page":1,"entered_by":"old",`
-        + `"courses":[{"number":1,"call":"N 1 foot","azimuth":0,"distance":100}]}`
-      expect admin.get("/deeds/1").body == old_deed
-      expect enter(admin, "1", 1, ["N 1 foot"]).body
-        == old_deed.replace(`"id":1`, `"id":2`).replace("old", id_of("admin"))
-      expect_order(admin, "/deeds/2/courses/1/adjoiners", "", "A1")
-    },
-  )
+  with_older_database(migrations: 10, inserts, () => {
+    admin = logged_in("admin")
+    old_deed = `{"id":1,"book":"1","page":1,"entered_by":"old",`
+      + `"courses":[{"number":1,"call":"N 1 foot","azimuth":0,"distance":100}]}`
+    expect admin.get("/deeds/1").body == old_deed
+    expect enter(admin, "1", 1, ["N 1 foot"]).body
+      == old_deed.replace(`"id":1`, `"id":2`).replace("old", id_of("admin"))
+    expect_courses(admin, "/deeds/2/courses/1/adjoiners", "1:1")
+  })
 }
 
 // ## Lines that pasting could lose or misread
@@ -955,17 +950,16 @@ const chord: Str = "S 10 E 200 feet"
 
 test "a call is refused from the wrong person, for the wrong course or if it can't be read" {
   with_server(() => {
-    (ann, bob) = set_up_neighbors()
+    (ann, bo) = set_up_neighbors()
     before = test_db.rows("select * from course order by deed_id, number")
     number = each(1, 2)  // One was read, and the other wasn't.
-    expect type_in(bob, 1, number, chord).status() == 403
+    expect type_in(bo, 1, number, chord).status() == 403
     expect type_in(script_with(add_key(ann, "ann's password")), 1, number, chord).status() == 401
     expect type_in(anonymous(), 1, number, chord).status() == 401
-    for client in [bob, logged_in("admin")] { expect type_in(client, 2, 1, chord).status() == 409 }
+    for client in [bo, logged_in("admin")] { expect type_in(client, 2, 1, chord).status() == 409 }
     expect type_in(ann, 1, 5, chord).status() == 404 and type_in(ann, 3, 1, chord).status() == 404
     for call in ["S 10 E 12.25 rods", "S 10 E ,5 chains", "{chord} to a pin", chord.pad_end(201)] {
-      refused = type_in(ann, 1, number, call)
-      expect refused.status() == 400 and refused.text_at("field") == "call"
+      expect_refused(type_in(ann, 1, number, call), "call")
     }
 
     expect test_db.rows("select * from course order by deed_id, number") == before
@@ -974,23 +968,23 @@ test "a call is refused from the wrong person, for the wrong course or if it can
 
 test "a typed call makes its course findable, and an admin can correct it" {
   with_server(() => {
-    (ann, bob) = set_up_neighbors()
+    (ann, bo) = set_up_neighbors()
     adjoiners = "/deeds/2/courses/1/adjoiners"
     typed = type_in(ann, 1, 2, "S 10 W 200 feet")
     expect typed.status() == 200 and rejoined(typed) == anns_description
     expect of_courses(typed, "azimuth") == "163800 684000 655200 972000"
     expect of_courses(typed, "distance") == "12050 20000 27060 33000"
     expect of_courses(typed, "is_typed") == "false true false false"
-    expect all_of(bob, "/deeds?unread=true", "id") == [] and all_of(bob, adjoiners, "call") == []
+    expect all_of(bo, "/deeds?unread=true", "id") == [] and all_of(bo, adjoiners, "call") == []
 
     corrected = type_in(logged_in("admin"), 1, 2, chord)
     expect corrected.body == typed.body.replace("684000", "612000").replace("S 10 W", "S 10 E")
     for _ in 0..2 {
-      expect bob.get("/deeds/1").body == corrected.body
-      expect all_of(bob, "/deeds?unread=true", "id") == []
-      expect_order(bob, adjoiners, "", "A2")
-      expect all_of(bob, adjoiners, "is_reversed") == ["true"]
-      expect_order(bob, "/deeds/1/courses/2/adjoiners", "", "B1")
+      expect bo.get("/deeds/1").body == corrected.body
+      expect all_of(bo, "/deeds?unread=true", "id") == []
+      expect_courses(bo, adjoiners, "1:2")
+      expect all_of(bo, adjoiners, "is_reversed") == ["true"]
+      expect_courses(bo, "/deeds/1/courses/2/adjoiners", "2:1")
       kill()
       start([])
     }
@@ -999,28 +993,28 @@ test "a typed call makes its course findable, and an admin can correct it" {
 
 test "a course that was misread is typed over, and is then found only by what was typed" {
   with_server(() => {
-    (ann, bob) = (add_abstractor("ann"), add_abstractor("bob"))
+    (ann, bo) = (add_abstractor("ann"), add_abstractor("bo"))
     description = "thence at right angles to the line N 45 E 100 feet"
     expect of_courses(paste(ann, "1", 1, description), "call") == `"N 45 E 100 feet"`
     for call in ["S 45 W 100 feet", "N 45 W 100 feet"] { _ = enter(ann, "2", 1, [call]) }
-    northeast = save(bob, `{"name":"a","bearing":{"from":"N 45 E","to":"N 45 E"}}`)
-    southeast = save(bob, `{"name":"a","bearing":{"from":"S 45 E","to":"S 45 E"}}`)
-    expect_order(bob, "{northeast}/courses", "", "A1")
-    expect_order(bob, "/deeds/2/courses/1/adjoiners", "", "A1")
+    northeast = save(bo, `{"name":"a","bearing":{"from":"N 45 E","to":"N 45 E"}}`)
+    southeast = save(bo, `{"name":"a","bearing":{"from":"S 45 E","to":"S 45 E"}}`)
+    expect_courses(bo, "{northeast}/courses", "1:1")
+    expect_courses(bo, "/deeds/2/courses/1/adjoiners", "1:1")
 
     call = "S 45 E 100 feet"
-    expect type_in(bob, 1, 1, call).status() == 403
+    expect type_in(bo, 1, 1, call).status() == 403
     expect type_in(script_with(add_key(ann, "ann's password")), 1, 1, call).status() == 401
     typed = type_in(if each(true, false) { ann } else { logged_in("admin") }, 1, 1, call)
     expect typed.status() == 200 and typed.text_at("courses.0.wording") == description
     expect of_courses(typed, "azimuth") == "486000" and of_courses(typed, "is_typed") == "true"
 
-    expect_order(bob, "{northeast}/courses", "", "")
-    expect_order(bob, "{southeast}/courses", "", "A1")
-    expect_order(bob, "/deeds/1/courses/1/adjoiners", "", "C1")
-    expect_order(bob, "/deeds/2/courses/1/adjoiners", "", "")
-    expect_order(bob, "/deeds/3/courses/1/adjoiners", "", "A1")
-    expect all_of(bob, "/deeds/3/courses/1/adjoiners", "is_reversed") == ["true"]
+    expect_courses(bo, "{northeast}/courses", "")
+    expect_courses(bo, "{southeast}/courses", "1:1")
+    expect_courses(bo, "/deeds/1/courses/1/adjoiners", "3:1")
+    expect_courses(bo, "/deeds/2/courses/1/adjoiners", "")
+    expect_courses(bo, "/deeds/3/courses/1/adjoiners", "1:1")
+    expect all_of(bo, "/deeds/3/courses/1/adjoiners", "is_reversed") == ["true"]
     expect type_in(ann, 2, 1, call).status() == 409
   })
 }
@@ -1099,8 +1093,7 @@ test "a deed with any other fraction, or a misplaced one, isn't stored" {
       "N 1 E 5 1/20 chains",
       "N 1 E 5 1/0 chains",
     ] {
-      refused = enter(ann, "1", 1, [call])
-      expect refused.status() == 400 and refused.text_at("field") == "calls[0]"
+      expect_refused(enter(ann, "1", 1, [call]), "calls[0]")
     }
 
     expect count_rows() == [["0", "0"]]
@@ -1185,14 +1178,9 @@ test "courses that were pasted under the older rules aren't read again" {
   with_server(() => {
     ann = add_abstractor("ann")
     _ = paste(ann, "1", 1, "thence N 45 E 3 rods; thence up")
-    expect is_committed(
-      "update course set wording = 'thence N 45 E 3rd; ', call = 'N 45 E 3rd' where number = 1"
-    )
+    expect is_committed("update course set wording = 'thence N 45 E 3rd; ' where number = 1")
     expect is_committed("update course set wording = 'thence N 12½ E 4 chains' where number = 2")
-    kill()
-    start([])
-    expect of_courses(ann.get("/deeds/1"), "distance") == "4950 null"
-    expect all_of(ann, "{save(ann, `{"name":"a"}`)}/courses", "call") == ["N 45 E 3rd"]
+    expect_not_read_again(ann, "N 45 E 3rd", distances: "4950 null", search: `{"name":"a"}`)
     expect of_courses(type_in(ann, 1, 1, "N 45 E 3 feet"), "distance") == "300 null"
   })
 }
@@ -1237,12 +1225,8 @@ test "a deed that was stored with a doubled distance is still shown and found as
   with_server(() => {
     ann = add_abstractor("ann")
     _ = enter(ann, "1", 1, ["N 45 E 660 feet"])
-    expect is_committed("update course set call = 'N 45 E 20 rods, 330 feet'")
-    kill()
-    start([])
-    expect of_courses(ann.get("/deeds/1"), "distance") == "66000"
-    path = save(ann, `{"name":"a","distance":{"min":"660 feet"}}`)
-    expect all_of(ann, "{path}/courses", "call") == ["N 45 E 20 rods, 330 feet"]
+    search = `{"name":"a","distance":{"min":"660 feet"}}`
+    expect_not_read_again(ann, "N 45 E 20 rods, 330 feet", distances: "66000", search)
   })
 }
 

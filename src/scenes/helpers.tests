@@ -12,10 +12,16 @@ import /src/main
 
 // ## The server and its database
 
-pub const first_admin: [Str] = ["ADMIN_NAME=admin", "ADMIN_PASSWORD=admin's password"]
+const first_admin: [Str] = ["ADMIN_NAME=admin", "ADMIN_PASSWORD=admin's password"]
 
 pub fn with_server(scene: fn()) {
   test_db.run(main.main, database.Migrations.steps, settings: first_admin, scene)
+}
+
+// Starts the server on a database that has had just the first few `migrations`, and then `inserts`.
+pub fn with_older_database(migrations: Size, inserts: [Sql], scene: fn()) {
+  steps = database.Migrations.steps[..migrations]
+  test_db.run(main.main, steps, settings: first_admin, inserts: inserts, scene)
 }
 
 // Sends a statement straight to the database, as a faulty route or another program might.
@@ -30,6 +36,7 @@ pub fn is_committed(statement: sql.Statement) -> Bool {
   true
 }
 
+// Returns one row, with the number of deeds and the number of courses.
 pub fn count_rows() -> List<List<Text?>> {
   test_db.rows("select (select count(*) from deed), (select count(*) from course)")
 }
@@ -40,6 +47,7 @@ pub fn log_in(name: Str, password: Str) -> Reply {
   anonymous().post("/login", json.object().text("name", name).text("password", password).finish())
 }
 
+// Everyone's password is their name and then "'s password".
 pub fn logged_in(name: Str) -> TestClient {
   as_user(name).with_login(log_in(name, "{name}'s password"))
 }
@@ -103,6 +111,7 @@ pub fn of_courses(deed: Reply, field: Str) -> Text {
   List.filled_by(deed.int_at("courses.size"), at => deed.json_at("courses.{at}.{field}")).join(" ")
 }
 
+// Returns a pasted deed's opening and wordings, joined in order.
 pub fn rejoined(deed: Reply) -> Text {
   wordings = List.filled_by(deed.int_at("courses.size"), at => deed.text_at("courses.{at}.wording"))
   deed.text_at("opening") + wordings.join("")
@@ -125,22 +134,17 @@ pub fn rows_of(sheet: Reply) -> List<Text> {
   csv.rows(sheet.body, ',').map(cells => cells.join("|"))
 }
 
-// A2 is deed A's second course.
-fn course_name(deed_id: Str, number: Str) -> Text {
-  "{deed_id.replace("1", "A").replace("2", "B").replace("3", "C")}{number}"
-}
-
-// Checks the order of the courses at `path`, on pages of several sizes and in the sheet.
-pub fn expect_order(client: TestClient, path: Str, sort: Str, expected: Str) {
+// Checks which courses are at `path`, and their order, on pages of several sizes and in the sheet.
+// In `expected`, "3:1 1:2" is deed 3's first course and then deed 1's second.
+pub fn expect_courses(client: TestClient, path: Str, expected: Str, sort: Str = "") {
   for limit in [1, 4, 500] {
     pages = "{path}?sort={sort}&limit={limit}"
     (deed_ids, numbers) = (all_of(client, pages, "deed_id"), all_of(client, pages, "number"))
-    names = List.filled_by(numbers.size, at => course_name(deed_ids[at], numbers[at]))
-    expect names.join(" ") == expected
+    expect List.filled_by(numbers.size, at => "{deed_ids[at]}:{numbers[at]}").join(" ") == expected
   }
 
   rows = csv.rows(client.get("{path}.csv?sort={sort}").body, ',')
-  expect rows[1..].map(cells => course_name(cells[7], cells[2])).join(" ") == expected
+  expect rows[1..].map(cells => "{cells[7]}:{cells[2]}").join(" ") == expected
 }
 
 // ## Samples
@@ -148,6 +152,7 @@ pub fn expect_order(client: TestClient, path: Str, sort: Str, expected: Str) {
 pub const north_lines: Text = `{"name":"North lines","bearing":{"from":"355°","to":"N 5 E"},`
   + `"distance":{"min":"300 feet","max":"5 chains"}}`
 
+// These courses are on, near and opposite the edges of `north_lines`, which finds four of them.
 pub fn enter_north_lines(client: TestClient) {
   _ = enter(client, "10", 1, [
     "N 5 W 300 feet", "N 0 W 19 rods", "N 5 E 5 chains", "S 2 W 310 feet",
@@ -162,10 +167,10 @@ pub const anns_description: Text = "Beginning at a stone; "
   + "Thence S 2 W along the road 4 chains 10 links, more or less; "
   + "thence West 330 feet to the beginning, containing 1.5 acres."
 
-// Ann pastes deed 1, whose course 2 is unread, and Bob enters deed 2 by its calls.
+// Ann pastes deed 1, whose course 2 is unread, and Bo enters deed 2 by its calls.
 pub fn set_up_neighbors() -> (TestClient, TestClient) {
-  (ann, bob) = (add_abstractor("ann"), add_abstractor("bob"))
+  (ann, bo) = (add_abstractor("ann"), add_abstractor("bo"))
   expect paste(ann, "12", 40, anns_description).status() == 201
-  expect enter(bob, "13", 1, ["N 10 W 200 feet", "N 2 E 270.60 feet"]).status() == 201
-  (ann, bob)
+  expect enter(bo, "13", 1, ["N 10 W 200 feet", "N 2 E 270.60 feet"]).status() == 201
+  (ann, bo)
 }
