@@ -220,17 +220,17 @@ fn expect_bad_character(number: Str) {
   expect read_distance("{number} chains") fails :bad_character
 }
 
-test "any other fraction is refused as it always was" {
+test "a fraction that isn't a half, a quarter or a third in its lowest terms is refused" {
   other =
     each("⅛", " 1/8", " 2/4", " 3/2", " 1/0", " 1/20", " 01/2", " 1/2.5", " 1/2,000", " 1\u{2044}2")
   expect_bad_character("5{other}")
 }
 
-test "so is a fraction that doesn't follow a whole number" {
+test "a fraction that doesn't follow a whole number is refused" {
   expect_bad_character(each("", "12°", "12.5", "12.0", ".5", "5.0,000", "12½") + each("½", " 1/2"))
 }
 
-test "so is one that's set off from its number in any other way, or is broken" {
+test "a fraction is refused if it's broken, or is wrongly joined to its number" {
   expect_bad_character(
     "12{each(",", ", ", ".", "; ", " -", "- ", "--", " and ")}{each("½", "1/2")}"
   )

@@ -51,7 +51,10 @@ test "a first course is never left in the opening, however its angle is written"
   expect cuts("{first}thence on") == "|{first}|thence on"
 }
 
-test "nor is one that runs some distance, whatever its bearing" (before: Text, bearing: Text) {
+test "a first course that runs some distance is never left in the opening" (
+  before: Text,
+  bearing: Text,
+) {
   distance = each("40 poles", "4½ chs", "120.5'")
   first =
     "{without_thence(before)} {each("running", "Runs")} {without_thence(bearing)} {distance}; "

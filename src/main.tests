@@ -310,7 +310,7 @@ fn expect_not_read_again(client: TestClient, call: Str, distances: Str, search: 
   expect all_of(client, "{save(client, search)}/courses", "call") == [call]
 }
 
-test "a deed that was stored with such a comma is still shown and found as it was" {
+test "a stored call with a comma that could be a decimal point is shown and found as it was read" {
   with_server(() => {
     ann = add_abstractor("ann")
     _ = enter(ann, "112", 40, ["N 45 E 5 chains"])
@@ -346,7 +346,7 @@ test "a deed whose book was pasted with a no-break space is found, and listed wi
   })
 }
 
-test "a deed from when only plain spaces were tidied has the key that a new one would" {
+test "a migration gives a book with any of Unicode's spaces the key that a new deed would get" {
   inserts: [Sql] = [
     """
       insert into st_member (id, name, login_name, stamp) values ('old', 'old', 'old', '');
@@ -466,7 +466,7 @@ test "only its owner sees or removes a search" {
   })
 }
 
-test "searches are listed as they were saved, and those from before random ids keep theirs" {
+test "searches are listed as they were saved, and a migration keeps their numbered ids" {
   inserts: [Sql] = [
     """
       insert into st_member (id, name, login_name, stamp) values ('old', 'old', 'old', '');
@@ -521,7 +521,7 @@ test "a search from 355° to 5° finds both sides of north, in everyone's deeds"
   })
 }
 
-test "a search may match reversed calls too, and says which they are" {
+test "a search may ask for reversed calls, and says which they are" {
   with_server(() => {
     ann = add_abstractor("ann")
     enter_north_lines(ann)
@@ -821,7 +821,7 @@ test "the database refuses a course that's partly read, or unread with no wordin
   })
 }
 
-test "a deed from before pasting is shown as it was, and so is a new one with calls" {
+test "a deed that was entered by calls shows no opening or wording, even after a migration" {
   inserts: [Sql] = [
     """
       insert into st_member (id, name, login_name, stamp) values ('old', 'old', 'old', '');
@@ -851,7 +851,7 @@ fn paste_with_unread_first_course(client: TestClient, first: Str) -> Int {
   deed.int_at("id")
 }
 
-test "a bearing that's spelled as no call may be is still noticed in a description" {
+test "a bearing that a call would refuse is noticed in a description" {
   with_server(() => {
     ann = add_abstractor("ann")
     for bearing in [
@@ -928,7 +928,7 @@ test "a course isn't read as a road's bearing, or as the end of its distance" {
   })
 }
 
-test "a course is still read from among harmless words" {
+test "a course is read from among harmless words" {
   with_server(() => {
     ann = add_abstractor("ann")
     for description in [
@@ -948,7 +948,7 @@ test "a course is still read from among harmless words" {
 
 const chord: Str = "S 10 E 200 feet"
 
-test "a call is refused from the wrong person, for the wrong course or if it can't be read" {
+test "a typed call is refused from the wrong person, for the wrong course or if it can't be read" {
   with_server(() => {
     (ann, bo) = set_up_neighbors()
     before = test_db.rows("select * from course order by deed_id, number")
@@ -1078,7 +1078,7 @@ test "a deed shows its calls with their fractions as they were written" {
   })
 }
 
-test "a deed with any other fraction, or a misplaced one, isn't stored" {
+test "a deed with an unknown or misplaced fraction isn't stored" {
   with_server(() => {
     ann = add_abstractor("ann")
     for call in [
@@ -1154,7 +1154,7 @@ test "a pasted deed is read despite its fractions, an and before a thence, and 3
   })
 }
 
-test "a course that's still in doubt is unread, and takes a typed call with a fraction" {
+test "a course with a doubtful fraction, unit or bearing is unread, and takes a typed fraction" {
   with_server(() => {
     ann = add_abstractor("ann")
     for description in [
@@ -1174,7 +1174,7 @@ test "a course that's still in doubt is unread, and takes a typed call with a fr
   })
 }
 
-test "courses that were pasted under the older rules aren't read again" {
+test "a stored wording isn't read again, and its course can be typed over" {
   with_server(() => {
     ann = add_abstractor("ann")
     _ = paste(ann, "1", 1, "thence N 45 E 3 rods; thence up")
@@ -1221,7 +1221,7 @@ test "a distance that could be given twice is refused everywhere, or is unread i
   })
 }
 
-test "a deed that was stored with a doubled distance is still shown and found as it was" {
+test "a stored call that gives its distance twice is shown and found as it was read" {
   with_server(() => {
     ann = add_abstractor("ann")
     _ = enter(ann, "1", 1, ["N 45 E 660 feet"])

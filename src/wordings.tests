@@ -13,13 +13,13 @@ test "a bearing with an angle is noticed, even if a call would refuse it" {
   expect is_first_course("an oak bears {bearing} from it")
 }
 
-test "other points of the compass aren't such a bearing" {
+test "a point of the compass with no angle toward east or west isn't a first course" {
   text =
     each("due north", "North East", "N 45", "E 45 N", "Lots 5 E", "T 2 N, R 3 E", "N 1/2 E", "S½W½")
   expect not is_first_course(text)
 }
 
-test "nor is a fraction below 1 by itself, however it's written" {
+test "a fraction below 1 by itself isn't an angle, however it's written" {
   half = each(" 1/2", ".1/2", " ½", " 1\u{2044}2", " ¹\u{2044}₂", " 15/16")
   expect not is_first_course("the N{half} {each("E", "S.W. 1/4", "and E", "Sec. 9, T2N, R3E")}")
   expect is_first_course("the N{half}{each("°", "\u{2da}", " deg.")} E")
@@ -28,7 +28,7 @@ test "nor is a fraction below 1 by itself, however it's written" {
 expect is_first_course(each("N 0½ E", "N 2/2 E", "N 3/2 E", "N 1/0 E", "N ４５ E"))
 expect not is_first_course(each("N 45 by E", "N 45 de E", "N 45 North East", "N - 45 E"))
 
-test "an opening only runs a distance if its number and unit come after that word" {
+test "an opening only runs a distance if its number and unit come after running or runs" {
   expect not is_first_course(
     each("20 poles up, running ", "running to 3rd Street", "runs twenty poles", "overruns 20 poles")
   )
@@ -72,7 +72,7 @@ test "a bearing with an angle may run along something" {
   expect call_in("thence North {between} 5 chains") is none
 }
 
-test "no other words may come between them" {
+test "unlisted words between a bearing and its distance leave a course unread" {
   between = each(
     "about",
     "for about",
@@ -115,7 +115,7 @@ test "some words may follow the distance" {
   expect call_in("thence N 5 E 5 chains{after}") == "N 5 E 5 chains"
 }
 
-test "no other words may follow it" {
+test "unlisted words after the distance leave a course unread" {
   after = each(
     " toward a pin",
     " more",
@@ -168,7 +168,7 @@ test "rd directly after a digit isn't a unit" {
   expect call_in("thence N 5 E {each("", "along ", "4 chains ")}{third} to a pin") is none
 }
 
-test "anywhere else it's still rods" {
+test "rd is rods unless it directly follows a digit" {
   distance = each("3 rd", "3,rd", "3rds", "3rod", "3½rd")
   expect call_in("thence N 5 E {distance}") == "N 5 E {distance}"
   expect call_in("thence N 5 E 5 chains to {distance}") is none
@@ -234,6 +234,6 @@ test "a wording is read with a letter of any alphabet just as it is with an x" (
   }
 }
 
-test "no text makes it panic" (before: Text, between: Text, after: Text) {
+test "no wording makes call_in panic" (before: Text, between: Text, after: Text) {
   _ = call_in("thence {before} {each("N 5 E", "N")}{between}5 chains{after}")
 }
