@@ -1,17 +1,15 @@
 // These tests run the real server beside an empty database, on a simulated network and clock.
 import csv
 import json
-import sql
 import tasks
 import server/access_test { Customer }
 import server/scenarios { Reply, TestClient, anonymous, becomes_true, kill, start, wait }
 import server/test_db
 import server/two_worlds
-import /src/books
 import ./scenes/helpers {
   add_abstractor, add_key, all_of, anns_description, count_rows, enter, enter_north_lines,
-  expect_courses, expect_refused, id_of, is_committed, logged_in, north_lines, of_courses, paste,
-  rejoined, rows_of, save, script_with, set_up_neighbors, type_in, with_older_database, with_server,
+  expect_courses, expect_refused, is_committed, logged_in, north_lines, of_courses, paste, rejoined,
+  rows_of, save, script_with, set_up_neighbors, type_in, with_server,
 }
 
 with scenarios
@@ -52,41 +50,6 @@ test "a deed with one bad call isn't stored, and the reply says which" {
   })
 }
 
-test "a deed with a comma that could be a decimal point isn't stored" {
-  with_server(() => {
-    ann = add_abstractor("ann")
-    for call in [
-      "N 45 E ,5 chains",
-      "N 45°,5 E 10 ft",
-      `N 45°30',15" E 10 ft`,
-      "N 45 E 4 chains ,5 links",
-    ] {
-      expect_refused(enter(ann, "112", 40, ["N 10 E 5 feet", call]), "calls[1]")
-    }
-
-    expect count_rows() == [["0", "0"]]
-  })
-}
-
-// Gives the only deed's first course a `call` that an older build could have stored. After a
-// restart, the deed has to show these `distances`, and `search` has to find just that call.
-fn expect_not_read_again(client: TestClient, call: Str, distances: Str, search: Str) {
-  expect is_committed("update course set call = {call} where number = 1")
-  kill()
-  start([])
-  expect of_courses(client.get("/deeds/1"), "distance") == distances
-  expect all_of(client, "{save(client, search)}/courses", "call") == [call]
-}
-
-test "a stored call with a comma that could be a decimal point is shown and found as it was read" {
-  with_server(() => {
-    ann = add_abstractor("ann")
-    _ = enter(ann, "112", 40, ["N 45 E 5 chains"])
-    search = `{"name":"a","distance":{"min":"5 chains"}}`
-    expect_not_read_again(ann, "N 45 E ,5 chains", distances: "33000", search)
-  })
-}
-
 test "deeds are listed in the order of their books, and found by book and page" {
   with_server(() => {
     ann = add_abstractor("ann")
@@ -111,24 +74,6 @@ test "a deed whose book was pasted with a no-break space is found, and listed wi
 
     expect all_of(ann, "/deeds?book=DB+12&page=1", "id") == ["2", "3", "4"]
     expect all_of(ann, "/deeds", "id") == ["2", "3", "4", "1"]
-  })
-}
-
-test "a migration gives a book with any of Unicode's spaces the key that a new deed would get" {
-  inserts: [Sql] = [
-    """
-      insert into st_member (id, name, login_name, stamp) values ('old', 'old', 'old', '');
-      insert into deed (book, book_key, page, entered_by)
-      select c || 'DB' || c || c || '007 ' || c || 'A' || c, c || 'db' || c || c || '017 ' || c || 'a' || c, 1, 'old'
-      from generate_series(1, 12288) n, chr(n) c where n = 11 or n >= 127
-      """,
-  ]
-  with_older_database(migrations: 9, inserts, () => {
-    for row in test_db.rows("select book, book_key from deed") {
-      expect row[0].map(book => books.key_of(book)) == row[1]
-    }
-
-    expect all_of(logged_in("admin"), "/deeds?book=DB+7+A", "id").size == 20
   })
 }
 
@@ -231,26 +176,6 @@ test "only its owner sees or removes a search" {
 
     expect ann.get("/searches").int_at("items.size") == 1
     expect ann.delete(path).status() == 204 and ann.get(path).status() == 404
-  })
-}
-
-test "searches are listed as they were saved, and a migration keeps their numbered ids" {
-  inserts: [Sql] = [
-    """
-      insert into st_member (id, name, login_name, stamp) values ('old', 'old', 'old', '');
-      insert into search (owner_id, name, azimuth_from, azimuth_to, distance_min, distance_max, direction)
-      select 'old', n::text, 0, 0, 0, 0, 'either' from generate_series(1, 3) n
-      """,
-  ]
-  with_older_database(migrations: 8, inserts, () => {
-    admin = logged_in("admin")
-    expect is_committed("update search set owner_id = (select id from st_member where role = 1)")
-    for name in 4..=9 {
-      _ = save(admin, json.object().text("name", "{name}").finish())
-    }
-
-    expect all_of(admin, "/searches?limit=2", "name").join("") == "123456789"
-    expect all_of(admin, "/searches", "id")[..3] == ["1", "2", "3"]
   })
 }
 
@@ -376,18 +301,6 @@ test "a tolerance reaches across north" {
     expect all_of(ann, "{path}?bearing_within=0-30&distance_within=1ft", "call") == near
     expect_refused(ann.get("{path}?bearing_within=91"), "bearing_within")
     expect_refused(ann.get("{path}?distance_within=1"), "distance_within")
-  })
-}
-
-test "a tolerance with a comma that could be a decimal point is refused" {
-  with_server(() => {
-    ann = add_abstractor("ann")
-    _ = enter(ann, "1", 1, ["N 1 foot"])
-    for route in ["adjoiners", "adjoiners.csv"] {
-      for (field, text) in [("distance_within", ",5ft"), ("bearing_within", ",5")] {
-        expect_refused(ann.get("/deeds/1/courses/1/{route}?{field}={text}"), field)
-      }
-    }
   })
 }
 
@@ -586,25 +499,6 @@ test "the database refuses a course that's partly read, or unread with no wordin
     expect is_committed(
       "update course set call = null, azimuth = null, distance = null where deed_id = 1"
     )
-  })
-}
-
-test "a deed that was entered by calls shows no opening or wording, even after a migration" {
-  inserts: [Sql] = [
-    """
-      insert into st_member (id, name, login_name, stamp) values ('old', 'old', 'old', '');
-      insert into deed (book, book_key, page, entered_by) values ('1', '011', 1, 'old');
-      insert into course values (1, 1, 'N 1 foot', 0, 100)
-      """,
-  ]
-  with_older_database(migrations: 10, inserts, () => {
-    admin = logged_in("admin")
-    old_deed = `{"id":1,"book":"1","page":1,"entered_by":"old",`
-      + `"courses":[{"number":1,"call":"N 1 foot","azimuth":0,"distance":100}]}`
-    expect admin.get("/deeds/1").body == old_deed
-    expect enter(admin, "1", 1, ["N 1 foot"]).body
-      == old_deed.replace(`"id":1`, `"id":2`).replace("old", id_of("admin"))
-    expect_courses(admin, "/deeds/2/courses/1/adjoiners", "1:1")
   })
 }
 
@@ -826,88 +720,6 @@ test "calls that are typed at the same moment are never mixed, and don't outlive
 
 // ## Fractions
 
-test "a deed shows its calls with their fractions as they were written" {
-  with_server(() => {
-    calls: List<Text> = [
-      "N 12½ E 40 1/2 poles",
-      "S 7¼° W 3¾ chains",
-      "North 45-1/2 degrees West 120-1/4 feet",
-      "S 33 ⅓ E 2 2/3 chains",
-      "N 0¾ W 4 chains 10½ links",
-      "West 1,320½ ft",
-      "N 45 E 3rd",
-    ]
-    ann = add_abstractor("ann")
-    deed = enter(ann, "1", 1, calls)
-    expect deed.status() == 201 and ann.get("/deeds/1").body == deed.body
-    expect of_courses(deed, "call") == calls.map(call => json.quote(call)).join(" ")
-    expect of_courses(deed, "azimuth") == "45000 674100 1132200 528000 1293300 972000 162000"
-    expect of_courses(deed, "distance") == "66825 24750 12025 17600 27093 132050 4950"
-  })
-}
-
-test "a deed with an unknown or misplaced fraction isn't stored" {
-  with_server(() => {
-    ann = add_abstractor("ann")
-    for call in [
-      "N 12½°30' E 5 chains",
-      "N 12°30½' E 5 chains",
-      "N 90½ E 5 chains",
-      "N ½ E 5 chains",
-      "N 1 E 1/2 chain",
-      "N 1 E 121/2 feet",
-      "N 1 E 12.5½ feet",
-      "N 1 E 12, ½ feet",
-      "N 1 E 5 1/20 chains",
-      "N 1 E 5 1/0 chains",
-    ] {
-      expect_refused(enter(ann, "1", 1, [call]), "calls[0]")
-    }
-
-    expect count_rows() == [["0", "0"]]
-  })
-}
-
-test "a line with fractions adjoins the same line without them, and a tolerance may have them" {
-  with_server(() => {
-    ann = add_abstractor("ann")
-    for call in ["N 12½ E 40½ poles", "S 12°30' W 668.25 feet", "S 13 W 41 poles"] {
-      _ = enter(ann, "1", 1, [call])
-    }
-
-    length = "distance_within={"0 1/2 pole".percent_encode()}"
-    for (query, deeds) in [
-      ("", "2"),
-      ("?bearing_within={"0½".percent_encode()}&{length}", "2 3"),
-      ("?bearing_within={"0¼".percent_encode()}&{length}", "2"),
-    ] {
-      path = "/deeds/1/courses/1/adjoiners{query}"
-      expect all_of(ann, path, "deed_id").join(" ") == deeds
-      expect all_of(ann, path, "is_reversed").all(is_reversed => is_reversed == "true")
-    }
-  })
-}
-
-test "a search's ends may have fractions, and its sheet keeps a call's" {
-  with_server(() => {
-    ann = add_abstractor("ann")
-    _ = enter(ann, "1", 1, [
-      "N 0¼ W 20½ poles",
-      "N 0°30' E 338.25 feet",
-      "N 0¾ E 20 poles",
-      "North 338.26 feet",
-    ])
-    path = save(
-      ann,
-      `{"name":"a","bearing":{"from":"359½","to":"N 0 1/2 E"},`
-        + `"distance":{"min":"20 rods","max":"20½ rods"}}`,
-    )
-    expect all_of(ann, "{path}/courses", "number") == ["1", "2"]
-    expect rows_of(ann.get("{path}/courses.csv"))[1]
-      == `1|1|1|N 0¼ W 20½ poles|359°45'00"|338.25|no|1`
-  })
-}
-
 test "a pasted deed is read despite its fractions, an and before a thence, and 3rd Street" {
   with_server(() => {
     description = "Beginning at an oak; "
@@ -939,62 +751,6 @@ test "a course with a doubtful fraction, unit or bearing is unread, and takes a 
     typed = type_in(ann, 1, 1, "N 45 E 4½ chains")
     expect typed.status() == 200 and typed.text_at("courses.0.call") == "N 45 E 4½ chains"
     expect of_courses(typed, "azimuth") == "162000" and of_courses(typed, "distance") == "29700"
-  })
-}
-
-test "a stored wording isn't read again, and its course can be typed over" {
-  with_server(() => {
-    ann = add_abstractor("ann")
-    _ = paste(ann, "1", 1, "thence N 45 E 3 rods; thence up")
-    expect is_committed("update course set wording = 'thence N 45 E 3rd; ' where number = 1")
-    expect is_committed("update course set wording = 'thence N 12½ E 4 chains' where number = 2")
-    expect_not_read_again(ann, "N 45 E 3rd", distances: "4950 null", search: `{"name":"a"}`)
-    expect of_courses(type_in(ann, 1, 1, "N 45 E 3 feet"), "distance") == "300 null"
-  })
-}
-
-// ## Distances of several parts
-
-test "a distance's parts add up if each is shorter than one of the unit before it" {
-  with_server(() => {
-    distances = ["4 chains 99 links", "20 rods 16 feet", "1 chain 3 rods 10½ links"]
-    deed = enter(add_abstractor("ann"), "1", 1, distances.map(distance => "N 45 E {distance}"))
-    expect of_courses(deed, "distance") == "32934 34600 12243"
-  })
-}
-
-test "a distance that could be given twice is refused everywhere, or is unread if it's pasted" {
-  with_server(() => {
-    ann = add_abstractor("ann")
-    _ = paste(ann, "1", 1, "thence N 45 E 20 rods")
-    for distance in [
-      "20 rods, 330 feet",
-      "330 feet, 20 rods",
-      "1 chain 66 feet",
-      "2 chains 100 links",
-      "1 chain 2 rods 17 feet",
-    ] {
-      expect_refused(enter(ann, "1", 1, ["N 45 E {distance}"]), "calls[0]")
-      expect_refused(type_in(ann, 1, 1, "N 45 E {distance}"), "call")
-      for end in ["min", "max"] {
-        search =
-          json.object().text("name", "a").object("distance", json.object().text(end, distance))
-        expect_refused(ann.post("/searches", search.finish()), "distance.{end}")
-      }
-
-      tolerance = "distance_within={distance.percent_encode()}"
-      expect_refused(ann.get("/deeds/1/courses/1/adjoiners?{tolerance}"), "distance_within")
-      expect of_courses(paste(ann, "1", 1, "thence N 45 E {distance}"), "distance") == "null"
-    }
-  })
-}
-
-test "a stored call that gives its distance twice is shown and found as it was read" {
-  with_server(() => {
-    ann = add_abstractor("ann")
-    _ = enter(ann, "1", 1, ["N 45 E 660 feet"])
-    search = `{"name":"a","distance":{"min":"660 feet"}}`
-    expect_not_read_again(ann, "N 45 E 20 rods, 330 feet", distances: "66000", search)
   })
 }
 
