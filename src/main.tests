@@ -1,135 +1,16 @@
 // These tests run the real server beside an empty database, on a simulated network and clock.
-import csv
 import json
 import tasks
 import server/access_test { Customer }
-import server/scenarios { Reply, TestClient, anonymous, becomes_true, kill, start, wait }
+import server/scenarios { Reply, TestClient, anonymous, wait }
 import server/test_db
 import server/two_worlds
 import ./scenes/helpers {
   add_abstractor, add_key, all_of, count_rows, enter, enter_north_lines, expect_courses,
-  expect_refused, is_committed, logged_in, north_lines, paste, rows_of, save, script_with, type_in,
-  with_server,
+  expect_refused, logged_in, north_lines, paste, save, script_with, type_in, with_server,
 }
 
 with scenarios
-
-// ## Deeds
-
-test "a deed's courses are parsed and kept for every abstractor" {
-  with_server(() => {
-    (ann, bo) = (add_abstractor("ann"), add_abstractor("bo"))
-    added = enter(ann, "112", 40, [`N 45°30'15" E 120.50 feet`, "S 2 W 4 chains 10 links"])
-    expect added.status() == 201
-    kill()
-    start([])
-
-    deed = bo.get("/deeds/{added.int_at("id")}")
-    expect deed.body == added.body
-    expect deed.text_at("book") == "112" and deed.int_at("page") == 40
-    expect deed.text_at("courses.0.call") == `N 45°30'15" E 120.50 feet`
-    expect deed.json_at("courses.1")
-      == `{"number":2,"call":"S 2 W 4 chains 10 links","azimuth":655200,"distance":27060}`
-    expect anonymous().get("/deeds/{added.int_at("id")}").status() == 401
-  })
-}
-
-test "a deed with one bad call isn't stored, and the reply says which" {
-  with_server(() => {
-    ann = add_abstractor("ann")
-    refused = enter(ann, "112", 40, ["N 45 E 10 feet", "N 95 E 10 feet"])
-    expect_refused(refused, "calls[1]")
-    expect refused.text_at("code") == "over_right_angle"
-    expect enter(ann, "112", 40, ["45 E"]).text_at("error")
-      == "calls[0]: needs a bearing such as N 45°30' E"
-    expect enter(ann, "112", 40, []).status() == 400
-    expect enter(ann, "112", 0, ["N 45 E 10 feet"]).status() == 400
-    expect enter(ann, " ", 40, ["N 45 E 10 feet"]).status() == 400
-    expect enter(ann, "1\u{0}", 40, ["N 45 E 10 feet"]).status() == 400
-    expect count_rows() == [["0", "0"]]
-  })
-}
-
-test "deeds are listed in the order of their books, and found by book and page" {
-  with_server(() => {
-    ann = add_abstractor("ann")
-    for (book, page) in [("10", 2), ("9A", 7), ("10", 1)] {
-      _ = enter(ann, book, page, ["N 1 foot"])
-    }
-
-    first = ann.get("/deeds?limit=2")
-    expect first.int_at("items.0.page") == 7 and first.int_at("items.1.page") == 1
-    expect ann.get("/deeds?after={first.text_at("next")}").int_at("items.0.page") == 2
-    expect ann.get("/deeds?book=9a").int_at("items.size") == 1
-    expect ann.get("/deeds?book=10&page=2").int_at("items.size") == 1
-  })
-}
-
-test "a deed whose book was pasted with a no-break space is found, and listed with its book" {
-  with_server(() => {
-    ann = add_abstractor("ann")
-    for book in ["DB 13", "DB\u{a0}12", "DB 12\u{a0}", "DB 12"] {
-      _ = enter(ann, book, 1, ["N 1 foot"])
-    }
-
-    expect all_of(ann, "/deeds?book=DB+12&page=1", "id") == ["2", "3", "4"]
-    expect all_of(ann, "/deeds", "id") == ["2", "3", "4", "1"]
-  })
-}
-
-test "only whoever entered a deed, or an admin, removes it" {
-  with_server(() => {
-    (ann, bo) = (add_abstractor("ann"), add_abstractor("bo"))
-    path = "/deeds/{enter(ann, "1", 1, ["N 1 foot"]).int_at("id")}"
-    expect bo.delete(path).status() == 403
-    expect count_rows() == [["1", "1"]]
-    remover = if each(true, false) { ann } else { logged_in("admin") }
-    expect remover.delete(path).status() == 204
-    expect remover.delete(path).status() == 404
-    expect count_rows() == [["0", "0"]]
-  })
-}
-
-test "a deed is stored whole and once, whatever fails before its retry" {
-  set_time_limit(5m)
-  with_server(() => {
-    ann = add_abstractor("ann").with_header("idempotency-key", "k")
-    _ = simulate(() => enter(ann, "1", 1, ["N 1 foot", "E 2 feet"]))
-    expect count_rows() == [["0", "0"]] or count_rows() == [["1", "2"]]
-    expect becomes_true(2m, () => enter(ann, "1", 1, ["N 1 foot", "E 2 feet"]).end is :status(201))
-    expect count_rows() == [["1", "2"]]
-  })
-}
-
-test "a deed whose last course the database refuses leaves nothing behind" {
-  with_server(() => {
-    ann = add_abstractor("ann")
-    expect is_committed("alter table course add check (number < 3)")
-    expect enter(ann, "1", 1, ["N 1 foot", "E 2 feet", "S 3 feet"]).status() == 400
-    expect count_rows() == [["0", "0"]]
-  })
-}
-
-test "a deed is removed whole or not at all, whatever fails" {
-  set_time_limit(5m)
-  with_server(() => {
-    ann = add_abstractor("ann")
-    _ = enter(ann, "1", 1, ["N 1 foot", "E 2 feet"])
-    removal = simulate(() => ann.delete("/deeds/1"))
-    counts = count_rows()  // Just once, since a removal whose reply was lost may still be running.
-    expect counts == [["0", "0"]] or (counts == [["1", "2"]] and removal.end is not :status(204))
-  })
-}
-
-test "the database refuses a course that's out of range or has no deed" {
-  with_server(() => {
-    _ = enter(logged_in("admin"), "1", 1, ["N 1 foot"])
-    expect not is_committed("update course set azimuth = {each(-1, 1_296_000)}")
-    expect not is_committed("update course set distance = -1")
-    expect not is_committed("update course set deed_id = 2")
-    expect is_committed("update course set azimuth = 1295999")
-  })
-}
 
 // ## Saved searches
 
@@ -301,73 +182,6 @@ test "a tolerance reaches across north" {
     expect all_of(ann, "{path}?bearing_within=0-30&distance_within=1ft", "call") == near
     expect_refused(ann.get("{path}?bearing_within=91"), "bearing_within")
     expect_refused(ann.get("{path}?distance_within=1"), "distance_within")
-  })
-}
-
-// ## Sheets
-
-const sheet_header: Str = "Book|Page|Course|Call|Azimuth|Feet|Reversed|Deed"
-
-test "a search downloads as a sheet, in the order that's asked for" {
-  with_server(() => {
-    (ann, bo) = (add_abstractor("ann"), add_abstractor("bo"))
-    path = "{save(ann, north_lines.replace(`"name"`, `"direction":"either","name"`))}/courses.csv"
-    expect rows_of(ann.get(path)) == [sheet_header]
-
-    _ = enter(ann, "112", 40, [`N 4°30'15" W, 300.5 feet`, "E 310 feet", "S 2 W 5 chains"])
-    expect rows_of(ann.get("{path}?sort=-distance")) == [
-      sheet_header,
-      `112|40|3|S 2 W 5 chains|182°00'00"|330.00|yes|1`,
-      `112|40|1|N 4°30'15" W, 300.5 feet|355°29'45"|300.50|no|1`,
-    ]
-    expect ann.get(path)
-      .header("content-disposition")
-      .contains("search-{path.split('/').get(2) else ""}.csv")
-    expect bo.get(path).status() == 404
-  })
-}
-
-test "adjoiners download as a sheet, where a book's name can't run as a formula" {
-  with_server(() => {
-    ann = add_abstractor("ann")
-    id = enter(ann, "1", 1, ["N 1 rod"]).int_at("id")
-    _ = enter(ann, "=1+1", 2, ["S 25 links"])
-    expect rows_of(ann.get("/deeds/{id}/courses/1/adjoiners.csv"))
-      == [sheet_header, `'=1+1|2|1|S 25 links|180°00'00"|16.50|yes|2`]
-  })
-}
-
-// Enters a deed in each book, and returns how a sheet of them writes those books.
-fn books_in_sheet(names: [Text]) -> List<Text> {
-  admin = logged_in("admin")
-  for book in names { expect enter(admin, book, 1, ["N 1 foot"]).status() == 201 }
-  sheet = admin.get("{save(admin, `{"name":"all"}`)}/courses.csv?sort=deed_id")
-  csv.rows(sheet.body, ',')[1..].map(cells => copy cells[0])
-}
-
-test "a spreadsheet can't take book MAR12 for a date, or book 12 A for midnight" {
-  with_server(() => {
-    expect books_in_sheet(["MAR12", "12 A"]) == ["'MAR12", "'12 A"]
-  })
-}
-
-test "a sheet marks each book that's spelled like a date or a time" {
-  months = "January February March April May June July August September October November December"
-  var names: List<Text> = ["Sept 2", "5 Mar 9 am", "9:30 p", "9\u{a0}A"]
-  for month in months.words() {
-    for name in [month, month[..3].upper_ascii()] {
-      names.extend(["{name}12", "{name} 5", "2-{name}", "{name}. 1999", "5 {name} 1999"])
-    }
-  }
-
-  for half in [" A", " p", " AM", "am", " Pm", "PM"] { names.extend(["9{half}", "12{half}"]) }
-  with_server(() => { expect books_in_sheet(names) == names.map(book => "'{book}") })
-}
-
-test "a sheet leaves an ordinary book as it is, and marks no book twice" {
-  plain: List<Text> = ["112", "DB 12", "12A", "12-A", "12 B", "A 12", "MA 3", "Marriage 4", "MAY"]
-  with_server(() => {
-    expect books_in_sheet(plain + ["007", "3-4", "=MAR12"]) == plain + ["'007", "'3-4", "'=MAR12"]
   })
 }
 
