@@ -152,6 +152,12 @@ test "a later part may be just under one of the unit before it" {
   expect read_distance(over) fails :long_part
 }
 
+test "a part's unit is checked first, then its number, its length and the parts after it" {
+  expect read_distance("4 chains 1.0001 chains") fails :bad_distance
+  expect read_distance("1 link 1.0001 chains") fails :inexact
+  expect read_distance("1 link 1 chain 5 hands") fails :long_part
+}
+
 // ## Fractions
 
 // Returns any fraction in any of its spellings, with its numerator and its denominator.

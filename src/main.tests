@@ -1,7 +1,7 @@
 // The scenes that cover every route. Those about one subject are in src/scenes.
 import json
 import server/access_test { Customer }
-import server/scenarios { Reply, wait }
+import server/scenarios { Reply, anonymous, wait }
 import server/test_db
 import ./scenes/helpers {
   add_abstractor, add_key, enter, expect_refused, logged_in, north_lines, paste, save, script_with,
@@ -107,7 +107,39 @@ test "whatever is wrong with a value in a body, the error names it" {
   })
 }
 
+// ## Limits
+
+test "a book has up to 40 characters, and a search's name up to 200" {
+  with_server(() => {
+    ann = add_abstractor("ann")
+    expect enter(ann, "é".repeat(40), 1, ["N 1 foot"]).status() == 201
+    expect_refused(enter(ann, "é".repeat(41), 1, ["N 1 foot"]), "book")
+
+    longest = json.object().text("name", "é".repeat(200)).finish()
+    expect ann.post("/searches", longest).status() == 201
+    expect_refused(
+      ann.post("/searches", json.object().text("name", "é".repeat(201)).finish()),
+      "name",
+    )
+  })
+}
+
+test "a page has up to 500 results, or 100 items of another list" {
+  with_server(() => {
+    ann = add_abstractor("ann")
+    courses = "{save(ann, north_lines)}/courses"
+    for (path, most) in [("/deeds", 100), ("/searches", 100), ("/keys", 100), ("{courses}", 500)] {
+      expect ann.get("{path}?limit={most}").status() == 200
+      expect_refused(ann.get("{path}?limit={most + 1}"), "limit")
+    }
+  })
+}
+
 // ## Every route
+
+test "the health check needs no token" {
+  with_server(() => { expect anonymous().get("/healthz").status() == 200 })
+}
 
 fn set_up_abstractor(name: Str) -> Customer {
   abstractor = add_abstractor(name)

@@ -52,6 +52,16 @@ test "the list shows an abstractor as adding them did, and says when they're dis
   })
 }
 
+test "logging out ends just that session, and not a key that it made" {
+  with_server(() => {
+    (first, second) = (add_abstractor("ann"), logged_in("ann"))
+    script = script_with(add_key(second, "ann's password"))
+    expect second.post("/logout", "").status() == 204
+    expect second.get("/deeds").status() == 401
+    expect first.get("/deeds").status() == 200 and script.get("/deeds").status() == 200
+  })
+}
+
 test "a new password ends the old one and its sessions" {
   with_server(() => {
     ann = add_abstractor("ann")

@@ -1,6 +1,6 @@
 // Finding the other deeds that call the same line as a course.
 import server/scenarios
-import ./helpers { add_abstractor, all_of, enter, expect_refused, with_server }
+import ./helpers { add_abstractor, all_of, enter, expect_refused, paste, with_server }
 
 with scenarios
 
@@ -28,5 +28,33 @@ test "a tolerance reaches across north" {
     expect all_of(ann, "{path}?bearing_within=0-30&distance_within=1ft", "call") == near
     expect_refused(ann.get("{path}?bearing_within=91"), "bearing_within")
     expect_refused(ann.get("{path}?distance_within=1"), "distance_within")
+  })
+}
+
+test "a deed that's entered twice adjoins itself, and a misspelled tolerance is ignored" {
+  with_server(() => {
+    ann = add_abstractor("ann")
+    for call in ["N 45 E 100 feet", "N 45 E 100 feet", "S 46 W 100 feet"] {
+      _ = enter(ann, "1", 1, [call])
+    }
+
+    for (query, deed_ids, are_reversed) in [
+      ("", "2", "false"),
+      ("?bearing_withn=1", "2", "false"),
+      ("?bearing_within=1", "2 3", "false true"),
+    ] {
+      path = "/deeds/1/courses/1/adjoiners{query}"
+      expect all_of(ann, path, "deed_id").join(" ") == deed_ids
+      expect all_of(ann, path, "is_reversed").join(" ") == are_reversed
+    }
+  })
+}
+
+test "asking for an unread course's adjoiners is a conflict" {
+  with_server(() => {
+    ann = add_abstractor("ann")
+    _ = paste(ann, "1", 1, "thence down the creek")
+    refused = ann.get("/deeds/1/courses/1/adjoiners")
+    expect refused.status() == 409 and refused.text_at("code") == "unread"
   })
 }

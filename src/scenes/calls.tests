@@ -157,3 +157,13 @@ test "a distance that could be given twice is refused everywhere, or is unread i
     }
   })
 }
+
+test "a length that's given twice is added up if it's under one unit, or else is a long part" {
+  with_server(() => {
+    ann = add_abstractor("ann")
+    expect of_courses(enter(ann, "1", 1, ["N 45 E 0.5 chains, 33 feet"]), "distance") == "6600"
+    refused = enter(ann, "1", 1, ["N 45 E 1 chain, 66 feet"])
+    expect_refused(refused, "calls[0]")
+    expect refused.text_at("code") == "long_part"
+  })
+}

@@ -107,7 +107,9 @@ test "only whoever entered a deed, or an admin, removes it" {
   with_server(() => {
     (ann, bo) = (add_abstractor("ann"), add_abstractor("bo"))
     path = "/deeds/{enter(ann, "1", 1, ["N 1 foot"]).int_at("id")}"
-    expect bo.delete(path).status() == 403
+    forbidden = bo.delete(path)
+    expect forbidden.status() == 403
+    expect forbidden.text_at("error") == "only an admin can remove someone else's deed"
     expect count_rows() == [["1", "1"]]
     remover = if each(true, false) { ann } else { logged_in("admin") }
     expect remover.delete(path).status() == 204

@@ -217,6 +217,25 @@ test "a course with a doubtful fraction, unit or bearing is unread, and takes a 
   })
 }
 
+// README.md warns of each of these.
+test "the rules go by form alone, so a course can be misread or missed with no warning" {
+  with_server(() => {
+    ann = add_abstractor("ann")
+    for (opening, wording, azimuth, distance) in [
+      ("", "thence Westerly along County Road N 50 E 330 feet", "180000", "33000"),
+      ("", "thence N 45 E along the road l,320 feet", "162000", "32000"),
+      ("", "thence N 45 E 100 feet to a pin, and on twenty feet", "162000", "10000"),
+      ("Beginning at an oak, North 40 poles; ", "thence S 78 E 62 poles", "367200", "102300"),
+    ] {
+      deed = paste(ann, "1", 1, "{opening}{wording}")
+      expect deed.text_at("opening") == opening
+      expect of_courses(deed, "azimuth") == azimuth and of_courses(deed, "distance") == distance
+    }
+
+    expect all_of(ann, "/deeds?unread=true", "id") == []
+  })
+}
+
 // ## Unread courses
 
 test "a pasted deed's courses are found like any other, unless they're unread" {
@@ -272,6 +291,23 @@ test "a typed call is refused from the wrong person, for the wrong course or if 
     }
 
     expect test_db.rows("select * from course order by deed_id, number") == before
+  })
+}
+
+test "typing a call looks at the deed, then who is asking, then the course, and then the call" {
+  with_server(() => {
+    (ann, bo) = (add_abstractor("ann"), add_abstractor("bo"))
+    _ = enter(ann, "1", 1, ["N 45 E 100 feet"])
+    bad_call = "N 95 E 1 foot"
+    expect type_in(bo, 2, 1, bad_call).status() == 404
+
+    forbidden = type_in(bo, 1, 9, bad_call)
+    expect forbidden.status() == 403
+    expect forbidden.text_at("error") == "only an admin can change someone else's deed"
+    expect type_in(ann, 1, 9, bad_call).status() == 404
+
+    not_pasted = type_in(ann, 1, 1, bad_call)
+    expect not_pasted.status() == 409 and not_pasted.text_at("code") == "already_read"
   })
 }
 

@@ -104,6 +104,19 @@ test "a search may ask for reversed calls, and says which they are" {
   })
 }
 
+test "a range runs clockwise between quadrant bearings, and finds each course once" {
+  with_server(() => {
+    ann = add_abstractor("ann")
+    _ = enter(ann, "1", 1, ["N 15 W 1 rod", "N 10 W 1 rod", "N 20 W 1 rod", "South 1 rod"])
+    search = `{"name":"a","bearing":{"from":"N 10 W","to":"N 20 W"}}`
+    expect_courses(ann, "{save(ann, search)}/courses", "1:4 1:3 1:2", sort: "azimuth")
+
+    either = "{save(ann, search.replace(`"name"`, `"direction":"either","name"`))}/courses"
+    expect_courses(ann, either, "1:1 1:2 1:3 1:4")
+    expect all_of(ann, either, "is_reversed") == ["true", "false", "false", "false"]
+  })
+}
+
 test "a search sees all of a deed or none, while others enter and remove theirs" {
   with_server(() => {
     people = [add_abstractor("ann"), add_abstractor("bo"), add_abstractor("cy")]
