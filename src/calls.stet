@@ -107,7 +107,11 @@ fn take_fraction(words: [Token]) -> (Twelfths, [Token])? {
 
 pub type Point = north | east | south | west
 
-pub fn point_of(token: Token) -> Point? {
+pub fn point_named(word: Str) -> Point? {
+  Point.all.first_where(point => word == point.name or word == point.name[..1])
+}
+
+fn point_of(token: Token) -> Point? {
   claim if result is some(point) {
     grammar.compass(piece_of(token)) == some(Int(point) * 90)
   } else {
@@ -115,7 +119,7 @@ pub fn point_of(token: Token) -> Point? {
   }
 
   :word(word) = token else return none
-  Point.all.first_where(point => word == point.name or word == point.name[..1])
+  point_named(word)
 }
 
 table quadrant_of(from: Point, toward: Point) -> Quadrant? {

@@ -1,44 +1,46 @@
 // Splits a deed's own text into words, and says where each one is. Unlike a call, it may have any
 // character in it.
 import unicode
-import ./tokens { Token }
+import ./tokens
 
 const fraction_slash: Char = '\u{2044}'
 
-// A run of letters, a number or a single mark, which is spelled as it would be in a call. Its place
-// in the text is in bytes.
-pub data Word { token: Token, start: Size, end: Size, is_letters: Bool = false }
+pub type Kind = letters | number | mark
 
-pub fn Word.is_number(self) -> Bool { @token is :number(_) }
+// A run of letters, a number or a single mark. It's spelled as it would be in a call, so A to Z are
+// in lower case, and the mark ° is "degrees". Its place in the text is in bytes.
+pub data Word { kind: Kind, spelling: Text, start: Size, end: Size }
 
-// Returns whether it's a fraction with no whole number joined to it, such as 1/2 or ⅛.
-pub fn Word.is_fraction(self) -> Bool {
-  @token is :number(digits) and (digits[0] >= 128 or digits.has('/'))
+pub fn Word.is_letters(self) -> Bool { @kind is :letters }
+pub fn Word.is_number(self) -> Bool { @kind is :number }
+pub fn Word.is_mark(self) -> Bool { @kind is :mark }
+
+pub fn Word.is_single_letter(self) -> Bool {
+  @is_letters() and @spelling.char_list().count(char => is_letter(char)) == 1
+}
+
+pub fn Word.is_one_of(self, names: [Str]) -> Bool { names.any(name => name == @spelling) }
+
+pub fn Word.has_any_prefix(self, prefixes: [Str]) -> Bool {
+  prefixes.any(prefix => @spelling.starts_with(prefix))
+}
+
+// Returns whether it could be the fraction of a number before it. A fraction either has a slash, as
+// 1/2 does, or begins outside ASCII, as ⅛ does. So do some other numbers, such as 121/2 and ４５,
+// but a call with one of those is refused when it's read.
+pub fn Word.looks_like_fraction(self) -> Bool {
+  @is_number() and (@spelling.has('/') or not @spelling.bytes[..1].is_ascii())
 }
 
 // That includes 1/2 and ⅛, but not 121/2 or 0½.
 pub fn Word.is_fraction_below_one(self) -> Bool {
-  :number(digits) = @token else return false
-  figures = unicode.nfkc(digits.trim_prefix(".")).replace("{fraction_slash}", "/")
+  if not @is_number() { return false }
+  figures = unicode.nfkc(@spelling.trim_prefix(".")).replace("{fraction_slash}", "/")
   (above, some(below)) = figures.cut('/') else return false
   not above.starts_with("0")
     and above.to_u64() is some(numerator)
     and below.to_u64() is some(denominator)
     and numerator < denominator
-}
-
-pub fn Word.is_mark(self) -> Bool { not @is_letters and not @is_number() }
-
-pub fn Word.is_single_letter(self) -> Bool {
-  @is_letters and @token is :word(word) and word.char_list().count(char => is_letter(char)) == 1
-}
-
-pub fn Word.begins_with_one_of(self, starts: [Str]) -> Bool {
-  @token is :word(word) and starts.any(start => word.starts_with(start))
-}
-
-pub fn Word.is_one_of(self, names: [Str]) -> Bool {
-  @token is :word(word) and names.any(name => name == word)
 }
 
 // White space, commas, periods and semicolons are left out, unless they're part of a number.
@@ -50,13 +52,13 @@ pub fn words_of(text: Str) -> List<Word> {
     if is_letter(char) {
       (rest, _) = unicode.split_prefix_where(text[at..], next => is_letter(next) or is_accent(next))
       at += rest.size
-      token: Token = :word(text[start..at].lower_ascii())
-      words.push(Word { token, start, end: at, is_letters: true })
+      words.push(Word { kind: :letters, spelling: text[start..at].lower_ascii(), start, end: at })
     } else if char is not ',' | '/' | prose.fraction_slash and is_in_number(text, start) {
       at = end_of_number(text, at)
-      words.push(Word { token: :number(text[start..at]), start, end: at })
+      words.push(Word { kind: :number, spelling: text[start..at], start, end: at })
     } else if not (char.is_space() or char is ',' | '.' | ';') {
-      add_mark(edit words, Word { token: :word(tokens.respell("{char}").trim()), start, end: at })
+      spelling = tokens.respell("{char}")
+      add_mark(edit words, Word { kind: :mark, spelling: spelling.trim(), start, end: at })
     }
   }
 
@@ -90,7 +92,7 @@ fn add_mark(edit words: List<Word>, take mark: Word) {
       and words.last() is some(last)
       and last.is_one_of(["'"])
       and last.end == mark.start {
-    words[words.size - 1] = Word { token: :word("\""), start: last.start, end: mark.end }
+    words[words.size - 1] = Word { kind: :mark, spelling: "\"", start: last.start, end: mark.end }
   } else {
     words.push(mark)
   }

@@ -1,10 +1,9 @@
 fn spelled(text: Str) -> Text {
-  words_of(text)
-    .map(word => match word.token {
-      :number(digits) => "#{digits}"
-      :word(name) => name
-    })
-    .join(" ")
+  words_of(text).map(word => "{if word.is_number() { "#" } else { "" }}{word.spelling}").join(" ")
+}
+
+fn Word.as_token(self) -> tokens.Token {
+  if @is_number() { :number(@spelling) } else { :word(@spelling) }
 }
 
 test spelled {
@@ -16,6 +15,10 @@ test spelled {
   "Peña's café"                   => "peña ' s café"
   ""                              => ""
 }
+
+expect words_of("É 4½º").map(word => word.kind) == [:letters, :number, :mark]
+expect words_of("1/2 ⅛ 121/2 ４５").all(word => word.looks_like_fraction())
+expect not words_of("45 4½ é /").any(word => word.looks_like_fraction())
 
 test "a word knows where it was written" {
   text = "N 45°,\u{a0}30′′ É."
@@ -37,5 +40,5 @@ test "a text that a call could have is split as a call is" {
   parts = ["N", "45", ".", ",", " ", "°", "’", "-"]
   text = "{each(parts)}{each(parts)}{each(parts)}5"
   in_call = (tokens.split(text) else panic("a call has these")).filter(token => token != :word("."))
-  expect words_of(text).map(word => copy word.token) == in_call
+  expect words_of(text).map(word => word.as_token()) == in_call
 }

@@ -142,8 +142,7 @@ pub fn has_loose_point(gap: [u8], follows_letter: Bool) -> Bool {
   loose.has('.') or loose.last() is some(',')
 }
 
-// Returns whether `tokens` begins with one of `words`.
-pub fn begins_with(tokens: [Token], words: [Str]) -> Bool {
+fn first_is_one_of(tokens: [Token], words: [Str]) -> Bool {
   tokens.first() is some(:word(word)) and words.any(each => each == word)
 }
 
@@ -152,5 +151,5 @@ pub fn skip(tokens: [Token], words: [Str]) -> [Token] {
   from tokens
   claim as_pieces(result) == grammar.after(as_pieces(tokens), words)
 
-  if begins_with(tokens, words) { tokens[1..] } else { tokens }
+  if first_is_one_of(tokens, words) { tokens[1..] } else { tokens }
 }

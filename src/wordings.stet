@@ -11,7 +11,7 @@ data Span { first: Size, end: Size }
 // Returns the bearing and the distance as they're written, or none if the course is unread.
 pub fn call_in(wording: Str) -> Text? {
   words = prose.words_of(wording)
-  if not begins_with(words, ["thence"]) { return none }
+  if not begins_with_phrase(words, ["thence"]) { return none }
   (bearing, has_angle) = try bearing_in(wording, words)
   distance = try first_distance(words, bearing.end)
 
@@ -46,8 +46,8 @@ fn as_written(wording: Str, words: [Word], span: Span) -> Text {
 
 // Returns the course's only bearing, and whether that has an angle.
 fn bearing_in(wording: Str, words: [Word]) -> (Span, Bool)? {
-  at = if begins_with(words[1..], ["due"]) { 2 } else { 1 }
-  sets_out = words.get(at) is some(word) and calls.point_of(word.token) is not none
+  at = if begins_with_phrase(words[1..], ["due"]) { 2 } else { 1 }
+  sets_out = words.get(at) is some(word) and point_of(word) is not none
   match bearings_with_angles(words) {
     [] if sets_out => (Span { first: 1, end: at + 1 }, false)
     // "Thence West along Road N 50 E" runs west.
@@ -62,6 +62,10 @@ fn bearing_in(wording: Str, words: [Word]) -> (Span, Bool)? {
   }
 }
 
+fn point_of(word: Word) -> calls.Point? {
+  if word.is_letters() { calls.point_named(word.spelling) } else { none }
+}
+
 // "U.S. 40 East" is a road, so a bearing has to follow "thence" or white space.
 fn may_begin_bearing(wording: Str, words: [Word], at: Size) -> Bool {
   (_, spaces) = unicode.split_suffix_where(wording[..words[at].start], char => char.is_space())
@@ -73,7 +77,7 @@ fn may_begin_bearing(wording: Str, words: [Word], at: Size) -> Bool {
 fn bearings_with_angles(words: [Word]) -> List<Span> {
   var found = List<Span>(), begun: Size? = none
   for at, word in words {
-    point = calls.point_of(word.token)
+    point = point_of(word)
     if point is some(:north | :south) and begins_with_angle(words[at + 1..]) {
       begun = at
     } else if point is some(:east | :west) {
@@ -89,7 +93,7 @@ fn bearings_with_angles(words: [Word]) -> List<Span> {
 // A fraction by itself names part of a section, as in "the N 1/2 E 1/2", but "N ½° E" has an angle.
 fn begins_with_angle(words: [Word]) -> Bool {
   number = words.first() else return false
-  has_degrees = words.get(1) is some(next) and (next.is_mark() or next.begins_with_one_of(["deg"]))
+  has_degrees = words.get(1) is some(next) and (next.is_mark() or next.has_any_prefix(["deg"]))
   number.is_number() and (has_degrees or not number.is_fraction_below_one())
 }
 
@@ -98,7 +102,7 @@ fn is_in_angle(word: Word) -> Bool {
     or word.is_mark()
     or word.is_single_letter()
     or word.is_one_of(["and"])
-    or word.begins_with_one_of(["deg", "min", "sec"])
+    or word.has_any_prefix(["deg", "min", "sec"])
 }
 
 // ## The distance
@@ -107,7 +111,12 @@ fn is_in_angle(word: Word) -> Bool {
 fn first_distance(words: [Word], from: Size) -> Span? {
   var distance = try first_amount(words, from)
   loop {
-    next = if begins_with(words[distance.end..], ["and"]) { distance.end + 1 } else { distance.end }
+    next = if begins_with_phrase(words[distance.end..], ["and"]) {
+      distance.end + 1
+    } else {
+      distance.end
+    }
+
     distance.end = end_of_amount(words, next) else return distance
   }
 }
@@ -124,8 +133,8 @@ fn first_amount(words: [Word], from: Size = 0) -> Span? {
 // stays in the call, so "7, 1/2 chain" is found here and then refused.
 fn end_of_amount(words: [Word], first: Size) -> Size? {
   if not (try words.get(first)).is_number() { return none }
-  fraction = if begins_with(words[first + 1..], ["-"]) { first + 2 } else { first + 1 }
-  unit = if (try words.get(fraction)).is_fraction() { fraction + 1 } else { first + 1 }
+  fraction = if begins_with_phrase(words[first + 1..], ["-"]) { first + 2 } else { first + 1 }
+  unit = if (try words.get(fraction)).looks_like_fraction() { fraction + 1 } else { first + 1 }
   if is_unit(try words.get(unit)) and not is_ordinal(words[unit - 1], words[unit]) {
     unit + 1
   } else {
@@ -137,36 +146,33 @@ fn end_of_amount(words: [Word], first: Size) -> Size? {
 fn is_ordinal(number: Word, suffix: Word) -> Bool {
   suffix.is_one_of(["rd"])
     and number.end == suffix.start
-    and number.token is :number(digits)
-    and digits[digits.size - 1].is_digit()
+    and number.spelling[number.spelling.size - 1].is_digit()
 }
 
-fn is_unit(word: Word) -> Bool {
-  word.token is :word(name) and calls.unit_of(name) is not none
-}
+fn is_unit(word: Word) -> Bool { calls.unit_of(word.spelling) is not none }
 
 // The call leaves out the punctuation before its distance, so its reader would never see this.
 fn follows_decimal_point(wording: Str, words: [Word], at: Size) -> Bool {
   gap = wording.bytes[words[at - 1].end..words[at].start]
-  not gap.is_empty() and tokens.has_loose_point(gap, words[at - 1].is_letters)
+  not gap.is_empty() and tokens.has_loose_point(gap, words[at - 1].is_letters())
 }
 
 // ## The words around them
 
-fn begins_with(words: [Word], phrase: [Str]) -> Bool {
+fn begins_with_phrase(words: [Word], phrase: [Str]) -> Bool {
   words.size >= phrase.size and every at, name in phrase { words[at].is_one_of([name]) }
 }
 
 fn is_lead_in(words: [Word]) -> Bool {
-  rest = if begins_with(words, ["for"]) { words[1..] } else { words }
-  rest.is_empty() or (rest.size == 3 and begins_with(rest, ["a", "distance", "of"]))
+  rest = if begins_with_phrase(words, ["for"]) { words[1..] } else { words }
+  rest.is_empty() or (rest.size == 3 and begins_with_phrase(rest, ["a", "distance", "of"]))
 }
 
 // Without "distance of", a number or a unit here could be part of the distance, as in "along the
 // road four chains 10 links". An apostrophe, as in "Brown's", is the mark for feet but not a word.
 fn is_along_something(words: [Word]) -> Bool {
-  (begins_with(words, ["along"]) or begins_with(words, ["with"]))
-    and (begins_with(words.last_items(2), ["distance", "of"])
+  (begins_with_phrase(words, ["along"]) or begins_with_phrase(words, ["with"]))
+    and (begins_with_phrase(words.last_items(2), ["distance", "of"])
       or not words.any(word => word.is_number() or (is_unit(word) and not word.is_one_of(["'"]))))
 }
 
@@ -174,14 +180,14 @@ fn is_along_something(words: [Word]) -> Bool {
 // a scan's "l20 feet" and in "one mile and 200 feet".
 fn may_begin_distance(words: [Word], number: Word) -> Bool {
   last = words.last_where(word => not word.is_mark()) else return false
-  last.is_one_of(["and"]) or (last.is_letters and last.end == number.start)
+  last.is_one_of(["and"]) or (last.is_letters() and last.end == number.start)
 }
 
 // "And" may lead into the next "thence", but with more after it, it could be "and a half".
 fn may_follow_distance(words: [Word]) -> Bool {
   next = words.first() else return true
   next.is_one_of(["to", "along", "with"])
-    or begins_with(words, ["more", "or", "less"])
+    or begins_with_phrase(words, ["more", "or", "less"])
     or (words.size == 1 and next.is_one_of(["and"]))
 }
 
