@@ -5,29 +5,37 @@ import ./calls
 import ./prose { Word }
 import ./tokens
 
+// A course's text, and its words after "thence".
+data Wording { text: Str, words: [Word] }
+
 // The words from `first` up to but not including `end`.
 data Span { first: Size, end: Size }
 
-// Returns the bearing and the distance as they're written, or none if the course is unread.
-pub fn call_in(wording: Str) -> Text? {
-  words = prose.words_of(wording)
-  if not begins_with_phrase(words, ["thence"]) { return none }
-  (bearing, has_angle) = try bearing_in(wording, words)
-  distance = try first_distance(words, bearing.end)
+// "N 5 E" has an angle, and "due north" doesn't.
+data Bearing { span: Span, has_angle: Bool }
 
-  before = words[..bearing.first]
-  between = words[bearing.end..distance.first]
+// Returns the bearing and the distance as they're written, or none if the course is unread.
+pub fn call_in(text: Str) -> Text? {
+  all_words = prose.words_of(text)
+  if not begins_with_phrase(all_words, ["thence"]) { return none }
+  words = all_words[1..]
+  wording = Wording { text, words }
+  bearing = try wording.bearing()
+  distance = try first_distance(words, bearing.span.end)
+
+  before = words[..bearing.span.first]
+  between = words[bearing.span.end..distance.first]
   after = words[distance.end..]
-  is_along = has_angle
+  is_along = bearing.has_angle
     and is_along_something(between)
     and not may_begin_distance(between, words[distance.first])
   is_read = (is_lead_in(between) or is_along)
-    and not follows_decimal_point(wording, words, distance.first)
+    and not wording.follows_decimal_point(distance.first)
     and may_follow_distance(after)
     and not (casts_doubt(before) or casts_doubt(between) or casts_doubt(after))
   if not is_read { return none }
 
-  "{as_written(wording, words, bearing)} {as_written(wording, words, distance)}"
+  "{wording.as_written(bearing.span)} {wording.as_written(distance)}"
 }
 
 // Returns whether the text before the first "thence" seems to give a line of its own.
@@ -38,38 +46,55 @@ pub fn is_first_course(opening: Str) -> Bool {
     or (runs is some(at) and first_amount(words, at) is not none)
 }
 
-fn as_written(wording: Str, words: [Word], span: Span) -> Text {
-  unicode.words(wording[words[span.first].start..words[span.end - 1].end]).join(" ")
+fn Wording.as_written(self, span: Span) -> Text {
+  unicode.words(@text[@words[span.first].start..@words[span.end - 1].end]).join(" ")
 }
+
+fn Span.follows_thence(self) -> Bool { @first == 0 }
 
 // ## The bearing
 
-// Returns the course's only bearing, and whether that has an angle.
-fn bearing_in(wording: Str, words: [Word]) -> (Span, Bool)? {
-  at = if begins_with_phrase(words[1..], ["due"]) { 2 } else { 1 }
-  sets_out = words.get(at) is some(word) and point_of(word) is not none
-  match bearings_with_angles(words) {
-    [] if sets_out => (Span { first: 1, end: at + 1 }, false)
-    // "Thence West along Road N 50 E" runs west.
-    [only] if not sets_out or only.first == at => {
-      due = only.first - 1
-      has_due = words[due].is_one_of(["due"]) and may_begin_bearing(wording, words, due)
-      first = if has_due { due } else { only.first }
-      if not may_begin_bearing(wording, words, first) { return none }
-      (Span { first, end: only.end }, true)
+// Returns the course's only bearing. If none has an angle, it's the point that it sets out on.
+fn Wording.bearing(self) -> Bearing? {
+  match bearings_with_angles(@words) {
+    [] => Bearing { span: try @point_set_out_on(), has_angle: false }
+    [only] => {
+      span = @with_due(only)
+      if not @may_be_bearing(span) or @sets_out_another_way(span) { return none }
+      Bearing { span, has_angle: true }
     }
     else => none
   }
 }
 
-fn point_of(word: Word) -> calls.Point? {
-  if word.is_letters() { calls.point_named(word.spelling) } else { none }
+// Returns the point of the compass that directly follows "thence", as in "thence due West".
+fn Wording.point_set_out_on(self) -> Span? {
+  at = try @words.find_where(word => point_of(word) is not none)
+  point = @with_due(Span { first: at, end: at + 1 })
+  if point.follows_thence() { point } else { none }
+}
+
+// "Thence West along Road N 50 E" runs west, so N 50 E isn't its bearing.
+fn Wording.sets_out_another_way(self, bearing: Span) -> Bool {
+  not bearing.follows_thence() and @point_set_out_on() is not none
+}
+
+// Returns a bearing along with any "due" before it, if a bearing may begin there.
+fn Wording.with_due(self, bearing: Span) -> Span {
+  if bearing.follows_thence() { return bearing }
+  longer = Span { first: bearing.first - 1, end: bearing.end }
+  if @words[longer.first].is_one_of(["due"]) and @may_be_bearing(longer) { longer } else { bearing }
 }
 
 // "U.S. 40 East" is a road, so a bearing has to follow "thence" or white space.
-fn may_begin_bearing(wording: Str, words: [Word], at: Size) -> Bool {
-  (_, spaces) = unicode.split_suffix_where(wording[..words[at].start], char => char.is_space())
-  at == 1 or not spaces.is_empty()
+fn Wording.may_be_bearing(self, span: Span) -> Bool {
+  before = @text[..@words[span.first].start]
+  (_, spaces) = unicode.split_suffix_where(before, char => char.is_space())
+  span.follows_thence() or not spaces.is_empty()
+}
+
+fn point_of(word: Word) -> calls.Point? {
+  if word.is_letters() { calls.point_named(word.spelling) } else { none }
 }
 
 // This goes by form, so that a bearing which a call would refuse, such as N 12.5 E, isn't
@@ -152,9 +177,9 @@ fn is_ordinal(number: Word, suffix: Word) -> Bool {
 fn is_unit(word: Word) -> Bool { calls.unit_of(word.spelling) is not none }
 
 // The call leaves out the punctuation before its distance, so its reader would never see this.
-fn follows_decimal_point(wording: Str, words: [Word], at: Size) -> Bool {
-  gap = wording.bytes[words[at - 1].end..words[at].start]
-  not gap.is_empty() and tokens.has_loose_point(gap, words[at - 1].is_letters())
+fn Wording.follows_decimal_point(self, at: Size) -> Bool {
+  gap = @text.bytes[@words[at - 1].end..@words[at].start]
+  not gap.is_empty() and tokens.has_loose_point(gap, @words[at - 1].is_letters())
 }
 
 // ## The words around them
