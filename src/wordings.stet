@@ -26,10 +26,7 @@ pub fn call_in(text: Str) -> Text? {
   before = words[..bearing.span.first]
   between = words[bearing.span.end..distance.first]
   after = words[distance.end..]
-  is_along = bearing.has_angle
-    and is_along_something(between)
-    and not may_begin_distance(between, words[distance.first])
-  is_read = (is_lead_in(between) or is_along)
+  is_read = (is_lead_in(between) or runs_along_something(bearing, between, words[distance.first]))
     and not wording.follows_decimal_point(distance.first)
     and may_follow_distance(after)
     and not (casts_doubt(before) or casts_doubt(between) or casts_doubt(after))
@@ -136,12 +133,7 @@ fn is_in_angle(word: Word) -> Bool {
 fn first_distance(words: [Word], from: Size) -> Span? {
   var distance = try first_amount(words, from)
   loop {
-    next = if begins_with_phrase(words[distance.end..], ["and"]) {
-      distance.end + 1
-    } else {
-      distance.end
-    }
-
+    next = skip(words, distance.end, "and")
     distance.end = end_of_amount(words, next) else return distance
   }
 }
@@ -158,13 +150,18 @@ fn first_amount(words: [Word], from: Size = 0) -> Span? {
 // stays in the call, so "7, 1/2 chain" is found here and then refused.
 fn end_of_amount(words: [Word], first: Size) -> Size? {
   if not (try words.get(first)).is_number() { return none }
-  fraction = if begins_with_phrase(words[first + 1..], ["-"]) { first + 2 } else { first + 1 }
+  fraction = skip(words, first + 1, "-")
   unit = if (try words.get(fraction)).looks_like_fraction() { fraction + 1 } else { first + 1 }
   if is_unit(try words.get(unit)) and not is_ordinal(words[unit - 1], words[unit]) {
     unit + 1
   } else {
     none
   }
+}
+
+// Returns the position after `at` if the word there is `name`, or else `at` itself.
+fn skip(words: [Word], at: Size, name: Str) -> Size {
+  if begins_with_phrase(words[at..], [name]) { at + 1 } else { at }
 }
 
 // "3rd" is 3 rods in a call, but in a deed's own text it's more likely to be a street.
@@ -193,19 +190,21 @@ fn is_lead_in(words: [Word]) -> Bool {
   rest.is_empty() or (rest.size == 3 and begins_with_phrase(rest, ["a", "distance", "of"]))
 }
 
-// Without "distance of", a number or a unit here could be part of the distance, as in "along the
-// road four chains 10 links". An apostrophe, as in "Brown's", is the mark for feet but not a word.
-fn is_along_something(words: [Word]) -> Bool {
-  (begins_with_phrase(words, ["along"]) or begins_with_phrase(words, ["with"]))
-    and (begins_with_phrase(words.last_items(2), ["distance", "of"])
-      or not words.any(word => word.is_number() or (is_unit(word) and not word.is_one_of(["'"]))))
-}
+// Returns whether the words between a bearing and its distance's first number only say what the
+// line runs along, as in "N 5 E along the road 100 feet".
+fn runs_along_something(bearing: Bearing, between: [Word], number: Word) -> Bool {
+  first = between.first() else return false
+  if not (bearing.has_angle and first.is_one_of(["along", "with"])) { return false }
 
-// Returns whether the words before `number` could end with the start of its distance, as they do in
-// a scan's "l20 feet" and in "one mile and 200 feet".
-fn may_begin_distance(words: [Word], number: Word) -> Bool {
-  last = words.last_where(word => not word.is_mark()) else return false
-  last.is_one_of(["and"]) or (last.is_letters() and last.end == number.start)
+  // They could end with the start of the distance, as in "one mile and 200 feet" or a scan's
+  // "l20 feet".
+  last = between.last_where(word => not word.is_mark()) else first
+  if last.is_one_of(["and"]) or (last.is_letters() and last.end == number.start) { return false }
+
+  // Without "distance of", any number or unit among them could be part of the distance too, as in
+  // "along the road four chains 10 links". The apostrophe in "Brown's" doesn't count as feet.
+  begins_with_phrase(between.last_items(2), ["distance", "of"])
+    or not between.any(word => word.is_number() or (word.is_letters() and is_unit(word)))
 }
 
 // "And" may lead into the next "thence", but with more after it, it could be "and a half".
