@@ -1,7 +1,6 @@
 // The routes that enter, show and remove deeds, and type calls for their pasted courses.
 import error
-import json { Json }
-import sql { Row }
+import sql
 import server/db { Db, Page, Tx }
 import server/http { Created, MaybeStaff, SignedIn }
 import server/owned
@@ -9,10 +8,10 @@ import server/row
 import server/row_ids { Id }
 import server/verbs { Verbs }
 import ./access { Deeds }
-import ./bearings { Azimuth }
-import ./books { Book }
-import ./courses { CallText, Contents, Course }
-import ./distances { Distance }
+import ./books
+import ./courses { Course }
+import ./deed_replies { DeedRow, DeedSummary, ShownDeed }
+import ./deed_requests { DeedFilter, NewDeed, TypedCall }
 import ./fields
 
 pub fn add_read_routes(edit router: http.Router<Text>) {
@@ -30,99 +29,7 @@ pub fn add_write_routes(edit router: http.Router<Text>) {
   })
 }
 
-type PageNumber = Int where 1 <= it
-type CallTexts = List<CallText> where 1 <= it.size <= courses.max_courses
-
-// Postgres can't store a NUL.
-type Description = Text
-  where it.char_count() <= 200_000 and not it.has(0),
-    "can have up to 200,000 characters, and no NUL"
-
-data NewDeed is Json {
-  book: Book,
-  page: PageNumber,
-  calls: CallTexts? = none,
-  description: Description? = none,
-}
-
-// A deed as it's listed. `book_key` is only read to page by.
-data Heading is Row { id: Id<Deeds>, book: Text, page: Int, entered_by: Text, book_key: Text = "" }
-Heading is Json { skip book_key }
-
-data Stored is Row { heading: Heading, opening: Text? }
-
-// A deed that was entered by its calls is shown without `opening`, `wording` and `is_typed`.
-data Deed is Json {
-  id: Id<Deeds>,
-  book: Text,
-  page: Int,
-  entered_by: Text,
-  opening: Text?,
-  courses: List<ShownCourse>,
-}
-
-Deed is row_ids.Searchable { skip courses }
-
-data ShownCourse {
-  number: Int,
-  call: Text?,
-  azimuth: Azimuth?,
-  distance: Distance?,
-  wording: Text??,
-  is_typed: Bool??,
-}
-
-ShownCourse is Json { writes_null = true }
-
-fn shown(course: Course) -> ShownCourse {
-  is_pasted = course.wording is not none
-  ShownCourse {
-    number: course.number,
-    call: course.call,
-    azimuth: course.azimuth,
-    distance: course.distance,
-    wording: if is_pasted { some(course.wording) } else { none },
-    is_typed: if is_pasted { some(course.is_typed) } else { none },
-  }
-}
-
-fn Stored.with_courses(self, rows: [Course]) -> Deed {
-  Deed {
-    id: @heading.id,
-    book: @heading.book,
-    page: @heading.page,
-    entered_by: @heading.entered_by,
-    opening: @opening,
-    courses: rows.map(course => shown(course)),
-  }
-}
-
-fn NewDeed.read(self) -> Contents {
-  claim if (@calls is none) == (@description is none) { fails }
-  claim if @description is none and @calls is some(texts) {
-    if courses.read_calls(texts) succeeds {
-      succeeds and result == courses.read_calls(texts)
-    } else {
-      fails
-    }
-  }
-
-  claim if @calls is none and @description is some(text) {
-    if courses.read_description(text) succeeds {
-      succeeds and result == courses.read_description(text)
-    } else {
-      fails
-    }
-  }
-
-  match (@calls, @description) {
-    (some(texts), none) => courses.read_calls(texts)
-    (none, some(text)) => courses.read_description(text)
-    else => fail error.with_field(error.bad_request("send either these or a description"), "calls")
-  }
-}
-
-fn add_deed(caller: SignedIn<Text>, edit tx: Tx, new: NewDeed) -> Created<Deed> {
+fn add_deed(caller: SignedIn<Text>, edit tx: Tx, new: NewDeed) -> Created<ShownDeed> {
   // Nothing is written until every course has been read, and success means that all were inserted.
   claim before Db.write { NewDeed.read(new) returned _ }
   claim before Tx.insert_all<access.Courses, sql.OneOwner, Course>(_, _, items, _) {
@@ -134,47 +41,47 @@ fn add_deed(caller: SignedIn<Text>, edit tx: Tx, new: NewDeed) -> Created<Deed> 
   claim Tx.execute_one.calls.size <= 1
 
   contents = new.read()
-  stored = row.required(tx.execute_one<Stored>("""
+  stored = row.required(tx.execute_one<DeedRow>("""
     insert into {access.own_deeds(caller)} (book, book_key, page, entered_by, opening)
     values ({new.book}, {books.key_of(new.book)}, {new.page}, {caller.id}, {contents.opening})
     returning *
     """))
-  _ = tx.insert_all(access.own_courses(caller, stored.heading.id), contents.courses)
+  _ = tx.insert_all(access.own_courses(caller, stored.summary.id), contents.courses)
   Created(stored.with_courses(contents.courses))
 }
 
-data Listing is http.Query { book: Book? = none, page: PageNumber? = none, unread: Bool? = none }
-
-fn list_deeds(_: SignedIn<Text>, listing: Listing, paging: owned.Wanted<100>) -> Page<Heading> {
+fn list_deeds(
+  _: SignedIn<Text>,
+  filter: DeedFilter,
+  paging: owned.Wanted<100>,
+) -> Page<DeedSummary> {
   var rows = access.deeds()
-  if listing.book is some(book) { rows = rows.where("book_key = {books.key_of(book)}") }
-  if listing.page is some(page) { rows = rows.where("page = {page}") }
-  if listing.unread is some(true) {
+  if filter.book is some(book) { rows = rows.where("book_key = {books.key_of(book)}") }
+  if filter.page is some(page) { rows = rows.where("page = {page}") }
+  if filter.unread is some(true) {
     rows =
       rows.where("id in (select course.deed_id from {access.courses()} where course.call is null)")
   }
 
-  db.page<Heading>(rows, "book_key, page, id", paging.page()) catch e {
+  db.page<DeedSummary>(rows, "book_key, page, id", paging.page()) catch e {
     fail fields.blame(e, "after")
   }
 }
 
-fn show_deed(_: SignedIn<Text>, edit tx: Tx, id: Id<Deeds>) -> Deed {
-  stored = error.found(tx.find<Stored>(access.deeds(), id))
+fn show_deed(_: SignedIn<Text>, edit tx: Tx, id: Id<Deeds>) -> ShownDeed {
+  stored = error.found(tx.find<DeedRow>(access.deeds(), id))
   stored.with_courses(
     tx.all<Course>("select * from {access.courses()} where deed_id = {id} order by number")
   )
 }
-
-data Typed is Json { call: CallText }
 
 fn type_call(
   user: MaybeStaff<Text>,
   edit tx: Tx,
   id: Id<Deeds>,
   number: Int,
-  typed: Typed,
-) -> Deed {
+  typed: TypedCall,
+) -> ShownDeed {
   // It only saves the course that it fetched, with the typed call, among those that the caller may
   // change.
   claim never uses Db.write except [Tx.save]
@@ -187,8 +94,8 @@ fn type_call(
       }
   }
 
-  _ = error.found(tx.find<Heading>(access.deeds(), id))
-  if tx.find<Heading>(access.changeable_deeds(user), id) is none {
+  _ = error.found(tx.find<DeedSummary>(access.deeds(), id))
+  if tx.find<DeedSummary>(access.changeable_deeds(user), id) is none {
     fail error.forbidden("only an admin can change someone else's deed")
   }
 
@@ -200,7 +107,7 @@ fn type_call(
 }
 
 fn remove_deed(user: MaybeStaff<Text>, edit tx: Tx, id: Id<Deeds>) {
-  _ = error.found(tx.find<Heading>(access.deeds(), id))
+  _ = error.found(tx.find<DeedSummary>(access.deeds(), id))
   removed =
     tx.execute_one<Int>("delete from {access.changeable_deeds(user)} where id = {id} returning id")
   if removed is none {
