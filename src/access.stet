@@ -66,6 +66,10 @@ pub fn deeds() -> sql.Rows<Deeds> {
 
 pub fn courses() -> sql.Rows<Courses> { Courses.under(Deeds.rows().as_parents()).readable() }
 
+pub fn course(deed_id: Int, number: Int) -> sql.Rows<Courses> {
+  courses().where("deed_id = {deed_id} and number = {number}")
+}
+
 pub fn own_deeds(caller: SignedIn<Text>) -> sql.Writable<Deeds, sql.Everyone> {
   Deeds.rows().restrict_to("entered_by = {caller.id}")
 }

@@ -49,9 +49,7 @@ fn lookup(deed_id: Int, number: Int, tolerances: Tolerances, order: Order) -> Lo
     fail refusal.in_field("distance_within")
   }
 
-  line = error.found(
-    db.one<Line>("select * from {access.courses()} where deed_id = {deed_id} and number = {number}")
-  )
+  line = error.found(db.one<Line>("select * from {access.course(deed_id, number)}"))
   (some(azimuth), some(distance)) = (line.azimuth, line.distance)
     else fail error.conflict("this course is unread, so it needs a call first", code: "unread")
 

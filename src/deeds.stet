@@ -94,23 +94,24 @@ fn type_call(
       }
   }
 
-  _ = error.found(tx.find<DeedSummary>(access.deeds(), id))
-  if tx.find<DeedSummary>(access.changeable_deeds(user), id) is none {
-    fail error.forbidden("only an admin can change someone else's deed")
-  }
-
-  course = error.found(
-    tx.one<Course>("select * from {access.courses()} where deed_id = {id} and number = {number}")
-  )
+  check_may_change(user, edit tx, id, verb: "change")
+  course = error.found(tx.one<Course>("select * from {access.course(id.value, number)}"))
   tx.save(access.changeable_courses(user, id), course, course.typed(typed.call))
   show_deed(user.caller, edit tx, id)
 }
 
 fn remove_deed(user: MaybeStaff<Text>, edit tx: Tx, id: Id<Deeds>) {
-  _ = error.found(tx.find<DeedSummary>(access.deeds(), id))
-  removed =
-    tx.execute_one<Int>("delete from {access.changeable_deeds(user)} where id = {id} returning id")
-  if removed is none {
-    fail error.forbidden("only an admin can remove someone else's deed")
+  check_may_change(user, edit tx, id, verb: "remove")
+  tx.must_change("delete from {access.changeable_deeds(user)} where id = {id}")
+}
+
+// Fails with 404 if there's no such deed, or else with 403 if the caller may not change it.
+fn check_may_change(user: MaybeStaff<Text>, edit tx: Tx, id: Id<Deeds>, verb: Literal) {
+  may_change = error.found(tx.one<Bool>("""
+    select exists (select from {access.changeable_deeds(user)} where id = {id})
+    from {access.deeds()} where id = {id}
+    """))
+  if not may_change {
+    fail error.forbidden("only an admin can {verb} someone else's deed")
   }
 }
