@@ -12,7 +12,7 @@ import ./books
 import ./courses { Course }
 import ./deed_replies { DeedRow, DeedSummary, ShownDeed }
 import ./deed_requests { DeedFilter, NewDeed, TypedCall }
-import ./fields
+import ./pages
 
 pub fn add_read_routes(edit router: http.Router<Text>) {
   router.read("GET /deeds", list_deeds)
@@ -63,9 +63,7 @@ fn list_deeds(
       rows.where("id in (select course.deed_id from {access.courses()} where course.call is null)")
   }
 
-  db.page<DeedSummary>(rows, "book_key, page, id", paging.page()) catch e {
-    fail fields.blame(e, "after")
-  }
+  pages.fetch(paging, wanted => db.page<DeedSummary>(rows, "book_key, page, id", wanted))
 }
 
 fn show_deed(_: SignedIn<Text>, edit tx: Tx, id: Id<Deeds>) -> ShownDeed {

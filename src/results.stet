@@ -16,6 +16,7 @@ import ./books
 import ./criteria { Criteria }
 import ./distances { Distance }
 import ./fields
+import ./pages
 
 // Fields to sort by, as in ?sort=-distance,book. Ties stay in the order of the deed books.
 pub data Order is http.Query { sort: Text = "" }
@@ -115,7 +116,7 @@ pub fn Lookup.page(self, paging: Paging) -> Page<Hit> {
   }
 
   query = @query()
-  found = query.page<Recorded>(paging.page()) catch e { fail fields.blame(e, "after") }
+  found = pages.fetch(paging, wanted => query.page<Recorded>(wanted))
   hits = found.items.map(course => {
     Hit { course: format.Flat(course), is_reversed: @criteria.found_reversed(course.azimuth) }
   })

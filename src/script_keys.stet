@@ -12,6 +12,7 @@ import server/owned
 import server/verbs { Verbs }
 import ./database
 import ./fields
+import ./pages
 
 pub fn add_routes(edit router: http.Router<Text>) {
   router.with(members.slow, group => group.write("POST /keys", add_key))
@@ -40,9 +41,7 @@ fn add_key(caller: SignedIn<Text>, request: Request, new: NewKey) -> Response {
 }
 
 fn list_keys(caller: SignedIn<Text>, paging: owned.Wanted<100>) -> Page<Key> {
-  api_keys_sql.list(caller.owner(), paging.page(), members_sql.account_of) catch e {
-    fail fields.blame(e, "after")
-  }
+  pages.fetch(paging, wanted => api_keys_sql.list(caller.owner(), wanted, members_sql.account_of))
 }
 
 fn revoke_key(caller: SignedIn<Text>, edit tx: Tx, id: Str) {

@@ -13,8 +13,8 @@ import ./bearings { Azimuth }
 import ./calls
 import ./criteria { Criteria, Direction }
 import ./distances { Distance }
-import ./fields
 import ./grammar
+import ./pages
 import ./results { Hit, Lookup, Order, Paging }
 
 pub fn add_routes(edit router: http.Router<Text>) {
@@ -154,9 +154,10 @@ fn add_search(caller: SignedIn<Text>, edit tx: Tx, new: NewSearch) -> Created<Se
 }
 
 fn list_searches(caller: SignedIn<Text>, paging: owned.Wanted<100>) -> Page<Search> {
-  db.page<Search>(access.own_searches(caller), "saved_at, id", paging.page()) catch e {
-    fail fields.blame(e, "after")
-  }
+  pages.fetch(
+    paging,
+    wanted => db.page<Search>(access.own_searches(caller), "saved_at, id", wanted),
+  )
 }
 
 // Someone else's search gets 404, as if it didn't exist.
