@@ -2,7 +2,7 @@
 import json { Json }
 import server/account { Password }
 import server/db { Tx }
-import server/http { Anyone, Created, NoLimit, Request, Response, SignedIn, Staff }
+import server/http { Anyone, NoLimit, Request, Response, SignedIn, Staff }
 import server/members { Member, PasswordHash }
 import server/members_sql
 import server/verbs { Verbs }
@@ -45,7 +45,7 @@ fn change_password(caller: SignedIn<Text>, request: Request, change: PasswordCha
     database.accounts,
     (_, member) => member.to_response(),
   ) catch e {
-    fail fields.blame_account(e, password: "old_password", new_password: "new_password")
+    fail fields.blame_account(e, password_field: "old_password", new_password_field: "new_password")
   }
 }
 

@@ -1,9 +1,9 @@
 // The names of deed books, such as 112 or DB 12-A.
 import unicode
+import ./fields
 
-// Postgres can't store a NUL.
 pub type Book = Text
-  where not it.is_blank() and it.char_count() <= 40 and not it.has(0),
+  where not it.is_blank() and it.char_count() <= 40 and fields.is_storable(it),
     "must have 1 to 40 characters, and no NUL"
 
 // Returns the text by which a book is found and sorted. Case, extra spaces and leading zeros don't

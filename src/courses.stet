@@ -64,6 +64,8 @@ pub fn Course.typed(self, text: CallText) -> Course {
       and result.wording == @wording
   }
 
+  // The code dates from when a pasted course that had been read was refused too. It now means that
+  // the course was entered by `calls`, but scripts look for it, so it can't be renamed.
   if @wording is none {
     fail error.conflict("only a pasted course takes a call", code: "already_read")
   }

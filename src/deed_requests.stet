@@ -4,13 +4,13 @@ import json { Json }
 import server/http
 import ./books { Book }
 import ./courses { CallText, Contents }
+import ./fields
 
 type PageNumber = Int where 1 <= it
 type CallTexts = List<CallText> where 1 <= it.size <= courses.max_courses
 
-// Postgres can't store a NUL.
 type DescriptionText = Text
-  where it.char_count() <= 200_000 and not it.has(0),
+  where it.char_count() <= 200_000 and fields.is_storable(it),
     "can have up to 200,000 characters, and no NUL"
 
 pub data NewDeed is Json {

@@ -13,6 +13,7 @@ import ./bearings { Azimuth }
 import ./calls
 import ./criteria { Criteria, Direction }
 import ./distances { Distance }
+import ./fields
 import ./grammar
 import ./pages
 import ./results { Hit, Lookup, Order, Paging }
@@ -26,9 +27,8 @@ pub fn add_routes(edit router: http.Router<Text>) {
   router.with(results.sheet_limits, group => group.read("GET /searches/:id/courses.csv", download))
 }
 
-// Postgres can't store a NUL.
 type Name = Text
-  where not it.is_blank() and it.char_count() <= 200 and not it.has(0),
+  where not it.is_blank() and it.char_count() <= 200 and fields.is_storable(it),
     "must have 1 to 200 characters, and no NUL"
 
 // The ends of the ranges are written as they would be in a call.
