@@ -195,24 +195,35 @@ fn arcseconds_of(words: [Token]) -> Int {
     fails
   }
 
-  var rest = words, total = 0
-  for place in Place.all {
-    if place is not :degrees { rest = tokens.skip(rest, ["-"]) }
-    [:number(digits), ..] = rest else fail Refusal.bad_angle
-    count = digits.bytes.parse_digits(10) else fail Refusal.bad_angle
-    if count > place.most { fail Refusal.bad_angle }
-    total += count * place.arcseconds
-    prove as_pieces(rest[1..]) == as_pieces(rest)[1..]
-    if place is :degrees and take_fraction(rest[1..]) is some((twelfths, after)) {
-      if not tokens.skip(after, place.marks).is_empty() { fail Refusal.bad_angle }
-      return total + twelfths * bearings.degree / 12
-    }
-
-    rest = tokens.skip(rest[1..], place.marks)
-    if rest.is_empty() { return total }
+  (degrees, rest) = take_count(words, :degrees)
+  if take_fraction(rest) is some((twelfths, after)) {
+    if not tokens.skip(after, Place.degrees.marks).is_empty() { fail Refusal.bad_angle }
+    return degrees + twelfths * bearings.degree / 12
   }
 
-  fail Refusal.bad_angle
+  degrees + minutes_and_seconds_of(tokens.skip(rest, Place.degrees.marks))
+}
+
+// Reads whatever follows an angle's whole degrees, in arcseconds. Each number may follow a hyphen.
+fn minutes_and_seconds_of(words: [Token]) -> Int {
+  var rest = words, total = 0
+  for place in [Place.minutes, :seconds] {
+    if rest.is_empty() { break }
+    (arcseconds, after) = take_count(tokens.skip(rest, ["-"]), place)
+    total += arcseconds
+    rest = tokens.skip(after, place.marks)
+  }
+
+  if not rest.is_empty() { fail Refusal.bad_angle }
+  total
+}
+
+// Returns the count of `place` that `words` begins with, in arcseconds, and the words after it.
+fn take_count(words: [Token], place: Place) -> (Int, [Token]) {
+  [:number(digits), ..] = words else fail Refusal.bad_angle
+  count = digits.bytes.parse_digits(10) else fail Refusal.bad_angle
+  if count > place.most { fail Refusal.bad_angle }
+  (count * place.arcseconds, words[1..])
 }
 
 // ## Distances
