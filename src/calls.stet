@@ -241,8 +241,7 @@ pub fn unit_of(word: Str) -> Unit? {
   }
 }
 
-// Reads numbers that each have any fraction, and then a different unit. A long part after the first
-// could be the same length again, as in "20 rods, 330 feet".
+// Reads one or more amounts, which may be joined by "and", and adds them up.
 fn distance_of(words: [Token]) -> Distance {
   claim if grammar.distance(as_pieces(words)) is some(meant) {
     succeeds and result == meant
@@ -259,22 +258,54 @@ fn distance_of(words: [Token]) -> Distance {
     invariant done >= 0
     invariant if left is some(length) { whole == some(done + length) } else { whole is none }
 
-    [:number(number), ..] = rest else fail Refusal.bad_distance
-    prove as_pieces(rest[1..]) == as_pieces(rest)[1..]
-    (twelfths, from_unit) = take_fraction(rest[1..]) else (0, rest[1..])
-    [:word(word), ..] = from_unit else fail Refusal.bad_distance
-    unit = unit_of(word) else fail Refusal.bad_distance
-    if parts.any(part => part.unit == unit) { fail Refusal.bad_distance }
-    next = Part { thousandths: thousandths_of(number), twelfths, unit }
-    if parts.last() is some(before) and not next.is_shorter_than_one(before.unit) {
-      fail Refusal.long_part
-    }
-
-    parts.push(next)
-    if from_unit.size == 1 { break }
-    rest = tokens.skip(from_unit[1..], ["and"])
+    (amount, after) = take_amount(rest)
+    parts.push(amount.as_part_after(parts))
+    if after.is_empty() { break }
+    rest = tokens.skip(after, ["and"])
   }
 
+  total_of(parts)
+}
+
+// One part of a distance, whose number is still as it was written.
+data Amount { number: Str, twelfths: Twelfths, unit: Unit }
+
+// Returns the number, any fraction and the unit that `words` begins with, and the words after them.
+fn take_amount(words: [Token]) -> (Amount, [Token]) {
+  spec pieces = as_pieces(words)
+  claim if pieces.size >= 2
+      and pieces[0].is_number
+      and grammar.after_fraction(pieces[1..]).first() is some(name)
+      and grammar.unit(name) is some(size) {
+    succeeds
+      and result.0.number.bytes == pieces[0].text
+      and result.0.twelfths == (grammar.twelfths(pieces[1..]) else 0)
+      and result.0.unit.hundredths == size
+      and as_pieces(result.1) == grammar.after_fraction(pieces[1..])[1..]
+  } else {
+    fails
+  }
+
+  [:number(number), ..] = words else fail Refusal.bad_distance
+  (twelfths, from_unit) = take_fraction(words[1..]) else (0, words[1..])
+  [:word(word), ..] = from_unit else fail Refusal.bad_distance
+  unit = unit_of(word) else fail Refusal.bad_distance
+  (Amount { number, twelfths, unit }, from_unit[1..])
+}
+
+// Reads it as the next part of a distance. It needs a unit of its own, and has to be short, since a
+// long part could be the same length again, as in "20 rods, 330 feet".
+fn Amount.as_part_after(self, earlier: [Part]) -> Part {
+  if earlier.any(part => part.unit == @unit) { fail Refusal.bad_distance }
+  next = Part { thousandths: thousandths_of(@number), twelfths: @twelfths, unit: @unit }
+  if earlier.last() is some(before) and not next.is_shorter_than_one(before.unit) {
+    fail Refusal.long_part
+  }
+
+  next
+}
+
+fn total_of(parts: [Part]) -> Distance {
   distances.total(parts) catch refusal {
     fail match refusal {
       :inexact => Refusal.inexact

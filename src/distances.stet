@@ -34,13 +34,21 @@ pub spec fn exact_length(part: Part) -> Int {
   }
 }
 
-fn Part.length(self) -> i128 {
+// A part counts thousandths and twelfths of its unit, so its length is only a whole number once
+// it's multiplied by both. The specs and claims write this number out, so as not to share a slip in
+// it.
+const scale = 1_000 * 12
+
+// Returns `scale` times its length in hundredths of a foot.
+fn Part.scaled_length(self) -> i128 {
   claim result == exact_length(self)
 
   (i128(@thousandths) * 12 + @twelfths * 1_000) * @unit.hundredths
 }
 
-pub fn Part.is_shorter_than_one(self, unit: Unit) -> Bool { @length() < unit.hundredths * 12_000 }
+pub fn Part.is_shorter_than_one(self, unit: Unit) -> Bool {
+  @scaled_length() < unit.hundredths * scale
+}
 
 // Adds up a distance's parts. It fails rather than round.
 pub fn total(parts: [Part]) -> Distance {
@@ -54,12 +62,12 @@ pub fn total(parts: [Part]) -> Distance {
     invariant exact == parts[..at].sum(each => exact_length(each))
       and 0 <= exact <= at * 6_600 * (1 << 60)
 
-    exact += part.length()
+    exact += part.scaled_length()
   }
 
-  if exact > max_distance * 12_000 { fail Refusal.too_long }
-  if exact % 12_000 != 0 { fail Refusal.inexact }
-  Int(exact / 12_000)
+  if exact > max_distance * scale { fail Refusal.too_long }
+  if exact % scale != 0 { fail Refusal.inexact }
+  Int(exact / scale)
 }
 
 // Writes a distance in feet, as in 120.50.
