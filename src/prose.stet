@@ -25,9 +25,9 @@ pub fn Word.has_any_prefix(self, prefixes: [Str]) -> Bool {
   prefixes.any(prefix => @spelling.starts_with(prefix))
 }
 
-// Returns whether it could be the fraction of a number before it. A fraction either has a slash, as
-// 1/2 does, or begins outside ASCII, as ⅛ does. So do some other numbers, such as 121/2 and ４５,
-// but a call with one of those is refused when it's read.
+// Returns whether it could be the fraction of a number before it. In a call, a fraction either has
+// a slash, as 1/2 does, or is outside ASCII, as ½ is. That also fits numbers such as ⅛, 121/2 and
+// ４５, but a call with one of those is refused when it's read.
 pub fn Word.looks_like_fraction(self) -> Bool {
   @is_number() and (@spelling.has('/') or not @spelling.bytes[..1].is_ascii())
 }
