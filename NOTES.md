@@ -32,12 +32,11 @@ No question about the spec is open.
 - A quadrant's angle is at most 90°. Degrees, minutes and seconds have no decimals, since 45.30 could mean 45°18' or 45°30'.
 - A chain is 66 feet, a rod 16.5 and a link 0.66. A distance may be zero, and has each unit at most once, in any order, so `1 foot 0.015 chains` is accepted. A later part that's too long is refused with the code `long_part`.
 - A decimal needs a digit before its point, and punctuation that could be a decimal point with a stray space is refused. That's a period before a number, unless it ends a word, and a comma between two numbers. So `45. 30`, `45, 30` and `E . 5 chains` are refused, and `E. 5 chains` is 5 chains.
-- A call ends with its distance, so "to an iron pin" has to be left off. `N.45°E.`, "a distance of", `45°15"` with no minutes and inches are refused too, so the abstractor has to retype them.
+- A call that isn't pasted ends with its distance, so "to an iron pin" has to be left off. `N.45°E.`, "a distance of", `45°15"` with no minutes and inches are refused too, so the abstractor has to retype them.
 
 ### Deeds
-- The service is for one office, whose deeds are shared and whose searches are private.
 - Several deeds may share a book and page. So a deed that's entered twice is stored twice, and adjoins itself.
-- Books are found and sorted without regard to the case of A to Z, extra spaces or leading zeros, and book 9 comes before book 10. A no-break space, or any other of Unicode's, counts as a space. A page is a whole number from 1.
+- Books are found and sorted without regard to the case of A to Z, extra spaces or leading zeros, and book 9 comes before book 10. A no-break space, or any other of Unicode's, counts as a space, but a zero-width space doesn't. A page is a whole number from 1.
 - Apart from typing a call for a pasted course, deeds and searches aren't edited. To correct one, remove it and enter it again.
 - A `PUT` of a call looks at the deed, then at who is asking, then at the course, and then reads the call. So another abstractor gets 403 even for a missing course.
 - `GET /deeds?unread=false` lists every deed, and no list shows an `opening`.
@@ -52,7 +51,6 @@ No question about the spec is open.
 - A search's id is a random number of up to 15 digits. Searches are listed in the order that they were saved.
 - A range includes both of its ends, and one that starts at its end has just that bearing. 360° is refused, since 0° to 360° would otherwise mean only north. To search every direction, leave the bearing out.
 - Distances whose `max` is under their `min` are refused.
-- Adjoiners match from either end, and exactly unless tolerances are given. They never include the course's own deed.
 - With `either`, a course that matches both ways is listed once, and not as reversed.
 - Sorting by azimuth goes by the stored number, so 5° comes before 355° even in a search across north.
 
